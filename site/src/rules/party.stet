@@ -1,0 +1,17 @@
+// The three parties, from the easiest to the hardest.
+
+// A party has fewer things than couples, or as many, so that the same pictures keep coming up.
+// Two guests change tables after every `turns_per_swap` turns.
+pub table Party | tables: Size | chairs_per_table: Size | things: Size | turns_per_swap: Size {
+  tea           | 2            | 4                      | 4            | 4
+  supper        | 4            | 3                      | 5            | 4
+  wedding       | 6            | 3                      | 7            | 3
+}
+
+// Guests are numbered from 0, and so are chairs, one table after another.
+pub type Guest = Size
+pub type Chair = Size
+
+pub fn Party.guest_count(self) -> Size { @tables * @chairs_per_table }
+
+pub fn Party.table_of(self, chair: Chair) -> Size { chair / @chairs_per_table }
