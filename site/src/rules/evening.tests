@@ -1,0 +1,76 @@
+fn partner_of(evening: Evening, guest: Guest) -> Guest {
+  cards = evening.guests.cards
+  cards.find_where(card => card.answers(cards[guest])) else panic("no partner")
+}
+
+fn introduce(edit evening: Evening, first: Guest, second: Guest) {
+  expect evening.advance(:chat(first)) and evening.advance(:chat(second))
+  expect evening.advance(:move_on)
+}
+
+fn miss(edit evening: Evening) {
+  introduce(edit evening, 0, if partner_of(evening, 0) == 1 { 2 } else { 1 })
+}
+
+test "a miss is recorded, and leaves both guests single" (seed: Int) {
+  var evening = Evening(:tea, seed)
+  miss(edit evening)
+  expect evening.turns.size == 1 and evening.singles().size == 8
+  expect evening.phase == :mingling
+}
+
+test "a couple can't be chatted with again" (seed: Int) {
+  var evening = Evening(:tea, seed)
+  partner = partner_of(evening, 0)
+  introduce(edit evening, 0, partner)
+  expect evening.singles().size == 6
+  expect not evening.advance(:chat(0)) and not evening.advance(:chat(partner))
+}
+
+test "a guest can't be introduced to themselves, or to someone who isn't there" {
+  var evening = Evening(:tea, 1)
+  expect evening.advance(:chat(3))
+  expect not evening.advance(:chat(3)) and not evening.advance(:chat(8))
+}
+
+test "two guests swap after the fourth turn at tea, and nobody chats until they sit" (seed: Int) {
+  var evening = Evening(:tea, seed)
+  for _ in 0..4 { miss(edit evening) }
+  :swapping(swap) = evening.phase else panic("nobody is swapping")
+  expect evening.chairs == [0, 1, 2, 3, 4, 5, 6, 7]
+  expect not evening.advance(:chat(0))
+
+  expect evening.advance(:sit_down)
+  expect evening.chairs[swap.one] == swap.other and evening.chairs[swap.other] == swap.one
+  expect (swap.one < 4) != (swap.other < 4)
+}
+
+test "whatever has happened, the evening can be finished" (party: Party, seed: Int, picks: [u8]) {
+  var evening = Evening(party, seed)
+  for pick in picks {
+    _ = evening.advance(:chat(Int(pick) % party.guest_count()))
+    settle(edit evening)
+  }
+
+  for _ in 0..party.guest_count() {
+    guest = match evening.phase {
+      :chatting(first) => partner_of(evening, first.guest)
+      :over => break
+      else => evening.singles()[0]
+    }
+
+    expect evening.advance(:chat(guest))
+    settle(edit evening)
+  }
+
+  expect evening.phase == :over
+  expect evening.turns.count(turn => turn.is_match()) == party.guest_count() / 2
+}
+
+fn settle(edit evening: Evening) {
+  _ = evening.advance(:move_on)
+  if evening.phase is :swapping(swap) {
+    expect evening.is_single(swap.one) and evening.is_single(swap.other)
+    expect evening.advance(:sit_down)
+  }
+}
