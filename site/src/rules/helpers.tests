@@ -1,0 +1,28 @@
+import ./cards { Card }
+import ./party { Guest }
+import ./turns { Chat, Turn }
+
+// A small party to reason about by hand. The couples are 0 and 1, 2 and 3, 4 and 5, and 6 and 7.
+pub const sample_cards: List<Card> = [
+  Card { offer: :cake, wish: :music },
+  Card { offer: :music, wish: :cake },
+  Card { offer: :music, wish: :tea },
+  Card { offer: :tea, wish: :music },
+  Card { offer: :tea, wish: :kites },
+  Card { offer: :kites, wish: :tea },
+  Card { offer: :kites, wish: :cake },
+  Card { offer: :cake, wish: :kites },
+]
+
+pub fn sample_chat(guest: Guest, turn: Int) -> Chat {
+  Chat { guest, card: sample_cards[guest], chair: guest, turn }
+}
+
+pub fn sample_turns(picks: [(Guest, Guest)]) -> List<Turn> {
+  var turns = List<Turn>()
+  for at, (first, second) in picks {
+    turns.push(Turn { first: sample_chat(first, at + 1), second: sample_chat(second, at + 1) })
+  }
+
+  turns
+}
