@@ -26,3 +26,8 @@ pub fn sample_turns(picks: [(Guest, Guest)]) -> List<Turn> {
 
   turns
 }
+
+// An evening with a little of everything. Guests 0 and 2 are a near match, as are 1 and 3.
+pub const muddled_picks: List<(Guest, Guest)> = [
+  (0, 2), (1, 3), (3, 1), (0, 2), (2, 0), (1, 0), (4, 5), (2, 3), (6, 7),
+]

@@ -1,0 +1,31 @@
+import ./helpers { muddled_picks, sample_turns }
+
+fn muddled_notes() -> List<Note> { write_notes(sample_turns(muddled_picks), 8) }
+
+test "the tally separates bad luck from forgetting" {
+  expect tally(muddled_notes()) == Tally { matches: 4, unlucky: 1, forgotten: 4 }
+  expect tally([]) == Tally { matches: 0, unlucky: 0, forgotten: 0 }
+}
+
+test "each note has the matches that were knowable then, and none that came later" {
+  expect muddled_notes().map(note => note.knowable.size) == [0, 1, 2, 2, 2, 2, 1, 2, 1]
+}
+
+test "a near match counts as a temptation only after the first look, in either order" {
+  found = temptations(sample_turns(muddled_picks))
+  expect found.map(it => it.pair) == [Pair.of(0, 2), Pair.of(1, 3)]
+  expect found.map(it => it.turns.map(turn => turn.first.turn)) == [[4, 5], [3]]
+}
+
+test "a repeated miss that isn't near is no temptation" {
+  expect temptations(sample_turns([(0, 4), (0, 4), (4, 0)])) == []
+}
+
+test "a courtship runs from when the match became knowable until it was made" {
+  expect courtships(muddled_notes()) == [
+    Courtship { pair: Pair.of(0, 1), matched_on: 6, knowable_from: 2 },
+    Courtship { pair: Pair.of(4, 5), matched_on: 7, knowable_from: none },
+    Courtship { pair: Pair.of(2, 3), matched_on: 8, knowable_from: 3 },
+    Courtship { pair: Pair.of(6, 7), matched_on: 9, knowable_from: 8 },
+  ]
+}
