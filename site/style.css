@@ -2,7 +2,30 @@
 
 @palette { color: #a8325a; gray: warm }
 
+:root {
+  --font-heading: "Iowan Old Style", "Palatino Linotype", Palatino, Georgia, serif;
+  --ink: #3a2440;
+  --paper: #fffaf0;
+}
+
 /* The drawings rely on round ends, since a dash of no length is how they make a dot. */
 svg { stroke-linecap: round; stroke-linejoin: round }
-.figure { display: inline-block; width: 150px; overflow: visible }
-.picture { display: inline-block; width: 80px }
+.figure { display: block; width: 100%; overflow: visible }
+
+/* Each party has its own hour of the day. */
+.at-tea {
+  --sky-top: #7fc4ea; --sky-bottom: #e6f4ea; --sun: #fff3b8; --starlight: 0; --glow: 0;
+  --tree: #4f9a68; --lawn: #8cc178; --cloth: #f3a9b4;
+}
+
+.at-supper {
+  --sky-top: #6b4a94; --sky-bottom: #ffb37c; --sun: #ffe2a0; --starlight: 0.2; --glow: 0.22;
+  --tree: #3c5560; --lawn: #5f8f6c; --cloth: #e0895c;
+}
+
+.at-wedding {
+  --sky-top: #171a42; --sky-bottom: #4a3d84; --sun: #f6f0d8; --starlight: 0.8; --glow: 0.25;
+  --tree: #1f3048; --lawn: #3e6a6c; --cloth: #a992d6;
+}
+
+.garden { display: grid; height: 100dvh; overflow: clip }

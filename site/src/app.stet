@@ -1,12 +1,22 @@
-import ./art/figure { Figure }
-import ./art/people { Person }
-import ./art/pictures { Picture }
-import ./rules/cards { Thing }
+import ./art/people { cast }
+import ./occasions { aunt_at }
+import ./room/floor_plan { FloorPlan }
+import ./room/knitting { KnittingAunt }
+import ./room/room { GuestFigure, Room, Spot }
+import ./rules/party { Party }
+import ./viewport
 
-view Page() {
-  <main>
-    <h1>"The Aunts Remember Everyone"</h1>
-    for person in Person.all { <Figure person={person}/> }
-    for thing in Thing.all { <Picture thing={thing}/> }
+view Page(party: Party = :tea) at "/" {
+  live plan = FloorPlan { party, shape: viewport.shape }
+
+  <main class="garden at-{party.name}">
+    <Room plan={@plan}>
+      <KnittingAunt aunt={aunt_at(party)} rows={0}/>
+      for chair, person in cast(party.guest_count(), 1) key chair {
+        <Spot at={@plan.chair(chair)}>
+          <GuestFigure person={person} pose={:seated} mood={:calm}/>
+        </Spot>
+      }
+    </Room>
   </main>
 }

@@ -1,6 +1,6 @@
 import test_tabs { css, open_tab }
 
-test "everyone and everything is drawn" with test_tabs {
-  tab = open_tab("/")
-  expect tab.count(css(".figure")) == 21 and tab.count(css(".picture")) == 10
+test "each party seats all of its guests" with test_tabs {
+  expect open_tab("/?party=tea").count(css(".seated")) == 8
+  expect open_tab("/?party=wedding").count(css(".seated")) == 18
 }
