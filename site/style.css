@@ -6,7 +6,12 @@
   --font-heading: "Iowan Old Style", "Palatino Linotype", Palatino, Georgia, serif;
   --ink: #3a2440;
   --paper: #fffaf0;
+  --offer: #ffe49c;
+  --wish: #d3defe;
+  --heart: #dd2f66;
 }
+
+h1, h2, h3, p, ul, ol, dl, dd, figure { margin: 0 }
 
 /* The drawings rely on round ends, since a dash of no length is how they make a dot. */
 svg { stroke-linecap: round; stroke-linejoin: round }
@@ -27,5 +32,3 @@ svg { stroke-linecap: round; stroke-linejoin: round }
   --sky-top: #171a42; --sky-bottom: #4a3d84; --sun: #f6f0d8; --starlight: 0.8; --glow: 0.25;
   --tree: #1f3048; --lawn: #3e6a6c; --cloth: #a992d6;
 }
-
-.garden { display: grid; height: 100dvh; overflow: clip }

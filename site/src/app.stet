@@ -1,22 +1,13 @@
-import ./art/people { cast }
-import ./occasions { aunt_at }
-import ./room/floor_plan { FloorPlan }
-import ./room/knitting { KnittingAunt }
-import ./room/room { GuestFigure, Room, Spot }
+import ./play/garden { Garden }
+import ./play/visiting { visit }
 import ./rules/party { Party }
-import ./viewport
 
-view Page(party: Party = :tea) at "/" {
-  live plan = FloorPlan { party, shape: viewport.shape }
+view Page(party: Party = :tea, seed: Int = 1) at "/" {
+  <Visit key="{party.name} {seed}" party={party} seed={seed}/>
+}
 
-  <main class="garden at-{party.name}">
-    <Room plan={@plan}>
-      <KnittingAunt aunt={aunt_at(party)} rows={0}/>
-      for chair, person in cast(party.guest_count(), 1) key chair {
-        <Spot at={@plan.chair(chair)}>
-          <GuestFigure person={person} pose={:seated} mood={:calm}/>
-        </Spot>
-      }
-    </Room>
-  </main>
+view Visit(party: Party, seed: Int) {
+  live stay = visit(party, seed)
+
+  <Garden visit={@stay}/>
 }

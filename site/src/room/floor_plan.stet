@@ -1,6 +1,7 @@
 // Where everything stands in the garden. The unit is a hundredth of a guest's width, and a person's
 // position is the middle of their face.
-import ../rules/party { Chair, Party }
+import ../rules/party { Chair, Guest, Party }
+import ../rules/turns { Turn }
 
 pub data Point { x: F64, y: F64 }
 
@@ -66,4 +67,13 @@ pub fn FloorPlan.dancer(self, couple: Size, is_on_left: Bool) -> Point {
     x: x + if is_on_left { -18.0 } else { 18.0 },
     y: if place % 2 == 0 { 140.0 } else { 116.0 },
   }
+}
+
+// Where a guest is dancing after these turns, or none if they're still single.
+pub fn FloorPlan.dancing_at(self, turns: [Turn], guest: Guest) -> Point? {
+  for couple, turn in turns.filter(turn => turn.is_match()) {
+    if turn.involves(guest) { return @dancer(couple, turn.first.guest == guest) }
+  }
+
+  none
 }

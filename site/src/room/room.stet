@@ -5,7 +5,12 @@ import ./floor_plan { FloorPlan, Point }
 import ./scenery { Scenery }
 
 pub view Room(plan: FloorPlan, children: view()) {
-  <div class="stage" style.--width={plan.width()} style.--height={plan.height()}>
+  <div
+    class="stage"
+    style.--width={plan.width()}
+    style.--height={plan.height()}
+    style.--chair-gap={plan.chair_gap()}
+  >
     <div class="room">
       <Scenery plan={plan}/>
       children()

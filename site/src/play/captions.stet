@@ -1,0 +1,72 @@
+// The words under the garden. They say what's in view now, and never hint at an earlier chat.
+import ../art/people { Person }
+import ../rules/cards { Thing }
+import ../rules/evening { Evening }
+import ../rules/turns { Chat, Turn }
+
+pub data Caption { headline: Text, detail: Text }
+
+pub fn caption(evening: Evening, people: [Person]) -> Caption {
+  match evening.phase {
+    :mingling if evening.turns.is_empty() => Caption {
+      headline: "Pick a guest to chat with.",
+      detail: "Everyone offers one thing, and hopes for another.",
+    }
+    :mingling => Caption { headline: "Who's next?", detail: "Pick a guest to chat with." }
+    :chatting(chat) => Caption {
+      headline: "“{boast(chat.card.offer)} {longing(chat.card.wish)}”",
+      detail: "{summary(chat, people)} Who would suit?",
+    }
+    :introduced(turn) => Caption {
+      headline: outcome(turn, people),
+      detail: "{summary(turn.first, people)} {summary(turn.second, people)}",
+    }
+    :swapping(swap) => Caption {
+      headline: "{people[swap.one].label} and {people[swap.other].label} are changing tables.",
+      detail: "Keep your eye on them.",
+    }
+    :over => Caption {
+      headline: "Everyone is dancing!",
+      detail: "That took {evening.turns.size} turns.",
+    }
+  }
+}
+
+fn outcome(turn: Turn, people: [Person]) -> Text {
+  (first, second) = (people[turn.first.guest].label, people[turn.second.guest].label)
+  if turn.is_match() { return "A match! {first} and {second} are off to dance." }
+  if not turn.is_near_match() { return "{first} and {second} discuss the weather." }
+  is_first_pleased = turn.first.card.wish == turn.second.card.offer
+  (pleased, unmoved) = if is_first_pleased { (first, second) } else { (second, first) }
+  "So close. {pleased} is charmed, but {unmoved} isn't."
+}
+
+fn summary(chat: Chat, people: [Person]) -> Text {
+  "{people[chat.guest].label} offers {chat.card.offer.name} and hopes for {chat.card.wish.name}."
+}
+
+table boast(offer: Thing) -> Str {
+  :cake     => "I bake a wicked cake."
+  :music    => "I play four instruments."
+  :flowers  => "My tulips win prizes."
+  :sailing  => "I have a little boat."
+  :stories  => "I know a hundred stories."
+  :tea      => "I brew a perfect pot."
+  :stars    => "I can name every star."
+  :painting => "I paint a fair portrait."
+  :kittens  => "My cat has had kittens."
+  :kites    => "I build my own kites."
+}
+
+table longing(wish: Thing) -> Str {
+  :cake     => "If only someone baked."
+  :music    => "I long to be serenaded."
+  :flowers  => "Nobody brings me flowers."
+  :sailing  => "I dream of the sea."
+  :stories  => "I miss being read to."
+  :tea      => "I'd kill for a cup of tea."
+  :stars    => "I'd love to go stargazing."
+  :painting => "I've never been painted."
+  :kittens  => "All I lack is a kitten."
+  :kites    => "I've never flown a kite."
+}

@@ -1,0 +1,49 @@
+.garden {
+  display: grid;
+  grid-template: auto minmax(0, 1fr) auto / minmax(0, 1fr);
+  height: 100dvh;
+  overflow: clip;
+  color: var(--ink);
+}
+
+header, footer { position: relative; z-index: 1 }
+header { display: flex; gap: 0.5rem; justify-content: space-between; padding: 0.6rem 0.75rem 0 }
+h1 { font-size: 1.1rem; letter-spacing: 0 }
+
+.pill {
+  display: flex;
+  align-items: center;
+  min-height: 2.5rem;
+  padding: 0 1rem;
+  border-radius: 2rem;
+  background: var(--paper);
+  white-space: nowrap;
+}
+
+.progress { gap: 1rem; font-weight: 600; font-variant-numeric: tabular-nums }
+
+/* Its height is fixed, so that the guests don't shift as the words change. */
+footer {
+  display: flex;
+  align-items: center;
+  justify-content: center;
+  gap: 0.25rem 1.5rem;
+  justify-self: center;
+  width: min(46rem, 100% - 1.5rem);
+  height: 4.75rem;
+  margin-bottom: 0.75rem;
+  padding: 0 1rem;
+  border-radius: 1.25rem;
+  background: var(--paper);
+  box-shadow: 0 4px 18px #1c102840;
+  text-align: center;
+}
+
+.headline { font: 600 1.3rem / 1.25 var(--font-heading); text-wrap: balance }
+.detail { margin-top: 0.15rem; color: #6b5870; font-size: 0.95rem; line-height: 1.25; text-wrap: balance }
+
+@media (max-width: 40rem) {
+  footer { flex-direction: column; height: 6.25rem }
+  .headline { font-size: 1.1rem }
+  .detail { font-size: 0.85rem }
+}

@@ -1,0 +1,33 @@
+.pick {
+  position: absolute;
+  left: calc(var(--chair-gap) / -2 * var(--unit));
+  top: calc(-48 * var(--unit));
+  width: calc(var(--chair-gap) * var(--unit));
+  height: calc(148 * var(--unit));
+  border-radius: calc(22 * var(--unit));
+  background: none;
+  cursor: pointer;
+  touch-action: manipulation;
+  -webkit-tap-highlight-color: transparent;
+}
+
+.pick:focus-visible { outline: 3px solid #fff; box-shadow: 0 0 0 7px var(--ink) }
+.pick[aria-disabled="true"] { pointer-events: none; outline: none; box-shadow: none }
+
+.spotlight {
+  position: absolute;
+  width: calc(124 * var(--unit));
+  aspect-ratio: 1;
+  translate: -50% -50%;
+  background: radial-gradient(closest-side, #fff6d8 45%, #fff6d800);
+  pointer-events: none;
+}
+
+@media (hover: hover) {
+  .attendee :global(.figure) { transition: scale 0.15s }
+  .pick:hover ~ :global(.guest) :global(.figure) { scale: 1.06 }
+}
+
+@media (prefers-reduced-motion: no-preference) {
+  .gliding { transition: left 0.9s ease-in-out, top 0.9s ease-in-out }
+}

@@ -1,0 +1,82 @@
+// The guests during play: where each one is, how they feel, and what they're saying.
+import ../art/figure { Mood }
+import ../room/bubble { Bubble }
+import ../room/floor_plan { FloorPlan }
+import ../room/room { GuestFigure, Pose, Spot }
+import ../rules/cards { Card }
+import ../rules/evening { Phase }
+import ../rules/party { Guest }
+import ./visiting { visit }
+
+pub view Guests(visit: visit, plan: FloorPlan) {
+  // They're listed by chair, so that the Tab key goes along the tables.
+  live by_chair = List<Guest>
+    .filled_by(visit.people.size, guest => guest)
+    .sorted_by(guest => visit.evening.chairs[guest])
+
+  for guest in @by_chair key guest { <GuestButton visit={visit} plan={plan} guest={guest}/> }
+}
+
+view GuestButton(visit: visit, plan: FloorPlan, guest: Guest) {
+  live person = visit.people[guest]
+  live chair = visit.evening.chairs[guest]
+  live speech = speech_of(guest, visit.evening.phase)
+
+  // A new couple stays seated for as long as their bubbles show.
+  live dancing_at = if @speech is not none {
+    none
+  } else {
+    plan.dancing_at(visit.evening.turns, guest)
+  }
+
+  live is_dancing = @dancing_at is not none
+
+  <Spot
+    at={@dancing_at else plan.chair(@chair)}
+    class="attendee"
+    class.gliding={@is_dancing}
+    data-guest={@person.label}
+  >
+    <button
+      class="plain pick"
+      aria-label={@person.label}
+      aria-description={
+        if @is_dancing { "Dancing" } else { "At table {plan.party.table_of(@chair) + 1}" }
+      }
+      aria-disabled={@is_dancing}
+      tabindex={if @is_dancing { -1 } else { 0 }}
+      on.click={visit.pick(guest)}
+    ></button>
+    if @speech is not none { <div class="spotlight"></div> }
+    <GuestFigure
+      person={@person}
+      pose={if @is_dancing { Pose.dancing } else { Pose.seated }}
+      mood={if @is_dancing { Mood.delighted } else { mood_of(@speech) }}
+    />
+    if @speech is some(speech) { <Bubble card={speech.card} reply={speech.reply}/> }
+  </Spot>
+}
+
+// What a guest is saying, and what the guest they've been introduced to says back.
+data Speech { card: Card, reply: Card? = none }
+
+fn speech_of(guest: Guest, phase: Phase) -> Speech? {
+  match phase {
+    :chatting(chat) if chat.guest == guest => Speech { card: chat.card }
+    :introduced(turn) if turn.first.guest == guest => Speech {
+      card: turn.first.card,
+      reply: turn.second.card,
+    }
+    :introduced(turn) if turn.second.guest == guest => Speech {
+      card: turn.second.card,
+      reply: turn.first.card,
+    }
+    else => none
+  }
+}
+
+fn mood_of(speech: Speech?) -> Mood {
+  said = speech else return :calm
+  reply = said.reply else return :talking
+  if reply.offer == said.card.wish { :delighted } else { :sheepish }
+}

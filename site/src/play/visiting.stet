@@ -1,0 +1,49 @@
+// The player's visit to one party: the evening's state, and the timing of what they see.
+import ../art/people { cast }
+import ../rules/evening { Evening, Step }
+import ../rules/party { Guest, Party }
+
+const miss_shows_for = 4s
+const match_shows_for = 1800ms
+
+// An introduction can't be cut shorter than this, so a double click doesn't hide it unseen.
+const shortest_look = 500ms
+
+pub helper visit(party: Party, seed: Int) {
+  pub var evening = Evening(party, seed)
+  pub live people = cast(party.guest_count(), seed)
+
+  // How long the present phase has been in view.
+  var watched = 0s
+
+  // Time is counted in frames, which a hidden tab doesn't get, so nothing happens unseen.
+  task keep_time {
+    run while @evening.phase is :introduced(_) | :swapping(_)
+
+    var last_frame = await Window.next_frame()
+    loop {
+      now = await Window.next_frame()
+      @watched += Duration.from_ms((now - last_frame).to_int_clamped(0, 100))
+      last_frame = now
+      match @evening.phase {
+        :introduced(turn) if @watched >= shows_for(turn.is_match()) => advance(:move_on)
+        :swapping(_) => advance(:sit_down)
+        else => {}
+      }
+    }
+  }
+
+  // A pick during an introduction ends it, and starts the next turn unless a swap comes first.
+  pub fn pick(guest: Guest) {
+    if @watched >= shortest_look { advance(:move_on) }
+    advance(:chat(guest))
+  }
+
+  fn advance(step: Step) {
+    if @evening.advance(step) { @watched = 0s }
+  }
+}
+
+fn shows_for(is_match: Bool) -> Duration {
+  if is_match { match_shows_for } else { miss_shows_for }
+}

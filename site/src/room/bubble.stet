@@ -1,0 +1,18 @@
+// What a guest says. The offer is stacked on the wish, so that a bubble is no wider than a chair
+// and can't hide its neighbor's.
+import ../art/pictures { Picture }
+import ../rules/cards { Card }
+
+// `reply` is the card of the guest who is being introduced. Each half that it answers lights up.
+pub view Bubble(card: Card, reply: Card? = none) {
+  <div class="bubble" aria-hidden="true">
+    <div class="half offer" class.answered={reply?.wish == card.offer}>
+      <span>"offers"</span>
+      <Picture thing={card.offer}/>
+    </div>
+    <div class="half wish" class.answered={reply?.offer == card.wish}>
+      <span>"hopes for"</span>
+      <Picture thing={card.wish}/>
+    </div>
+  </div>
+}
