@@ -1,5 +1,5 @@
 import ./play/garden { Garden }
-import ./play/visiting { visit }
+import ./play/visiting
 import ./rules/party { Party }
 
 view Page(party: Party = :tea, seed: Int = 1) at "/" {
@@ -7,7 +7,7 @@ view Page(party: Party = :tea, seed: Int = 1) at "/" {
 }
 
 view Visit(party: Party, seed: Int) {
-  live stay = visit(party, seed)
+  live stay = visiting.visit(party, seed)
 
   <Garden visit={@stay}/>
 }

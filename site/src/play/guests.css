@@ -23,11 +23,21 @@
   pointer-events: none;
 }
 
+/* During a swap, everything dims but the two who are walking. */
+.trails { position: absolute; inset: 0; z-index: 4; overflow: visible; pointer-events: none; animation: appear 0.4s }
+.trails rect { fill: #1c102870 }
+.trails path { fill: none; stroke: #fff6d8; stroke-width: 6; stroke-dasharray: 0 16 }
+
+/* Whoever is further down the garden is in front. */
+.is-walking { z-index: calc(var(--y)) }
+
+@keyframes appear { from { opacity: 0 } }
+
 @media (hover: hover) {
   .attendee :global(.figure) { transition: scale 0.15s }
   .pick:hover ~ :global(.guest) :global(.figure) { scale: 1.06 }
 }
 
 @media (prefers-reduced-motion: no-preference) {
-  .gliding { transition: left 0.9s ease-in-out, top 0.9s ease-in-out }
+  .is-dancing { transition: left 0.9s ease-in-out, top 0.9s ease-in-out }
 }

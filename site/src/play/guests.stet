@@ -3,8 +3,9 @@ import ../art/figure { Mood }
 import ../room/bubble { Bubble }
 import ../room/floor_plan { FloorPlan }
 import ../room/room { GuestFigure, Pose, Spot }
+import ../room/stroll { Stroll }
 import ../rules/cards { Card }
-import ../rules/evening { Phase }
+import ../rules/evening { Evening, Phase }
 import ../rules/party { Guest }
 import ./visiting { visit }
 
@@ -14,6 +15,14 @@ pub view Guests(visit: visit, plan: FloorPlan) {
     .filled_by(visit.people.size, guest => guest)
     .sorted_by(guest => visit.evening.chairs[guest])
 
+  if visit.evening.phase is :swapping(swap) {
+    <svg class="trails" viewBox="0 0 {plan.width()} {plan.height()}" aria-hidden="true">
+      <rect x="-3000" y="-2000" width="7000" height="5000"/>
+      for guest in [swap.one, swap.other] {
+        <path d={stroll_of(guest, visit.evening, plan)?.svg_path()}/>
+      }
+    </svg>
+  }
   for guest in @by_chair key guest { <GuestButton visit={visit} plan={plan} guest={guest}/> }
 }
 
@@ -29,12 +38,20 @@ view GuestButton(visit: visit, plan: FloorPlan, guest: Guest) {
     plan.dancing_at(visit.evening.turns, guest)
   }
 
-  live is_dancing = @dancing_at is not none
+  live walking_at = stroll_of(guest, visit.evening, plan)?.at(visit.walked)
+  live pose: Pose = if @dancing_at is not none {
+    :dancing
+  } else if @walking_at is not none {
+    :walking
+  } else {
+    :seated
+  }
+
+  live is_dancing = @pose == :dancing
 
   <Spot
-    at={@dancing_at else plan.chair(@chair)}
-    class="attendee"
-    class.gliding={@is_dancing}
+    at={@dancing_at else @walking_at else plan.chair(@chair)}
+    class="attendee is-{@pose.name}"
     data-guest={@person.label}
   >
     <button
@@ -47,14 +64,21 @@ view GuestButton(visit: visit, plan: FloorPlan, guest: Guest) {
       tabindex={if @is_dancing { -1 } else { 0 }}
       on.click={visit.pick(guest)}
     ></button>
-    if @speech is not none { <div class="spotlight"></div> }
+    if @speech is not none or @pose == :walking { <div class="spotlight"></div> }
     <GuestFigure
       person={@person}
-      pose={if @is_dancing { Pose.dancing } else { Pose.seated }}
+      pose={@pose}
       mood={if @is_dancing { Mood.delighted } else { mood_of(@speech) }}
     />
     if @speech is some(speech) { <Bubble card={speech.card} reply={speech.reply}/> }
   </Spot>
+}
+
+fn stroll_of(guest: Guest, evening: Evening, plan: FloorPlan) -> Stroll? {
+  :swapping(swap) = evening.phase else return none
+  other = swap.counterpart(guest)
+  if other == guest { return none }
+  Stroll { from: plan.chair(evening.chairs[guest]), to: plan.chair(evening.chairs[other]) }
 }
 
 // What a guest is saying, and what the guest they've been introduced to says back.

@@ -9,12 +9,19 @@ const match_shows_for = 1800ms
 // An introduction can't be cut shorter than this, so a double click doesn't hide it unseen.
 const shortest_look = 500ms
 
+// Guests who swap stand for a moment, to catch the eye, before they set off.
+const standing_time = 900ms
+const walking_time = 2s
+
 pub helper visit(party: Party, seed: Int) {
   pub var evening = Evening(party, seed)
   pub live people = cast(party.guest_count(), seed)
 
   // How long the present phase has been in view.
   var watched = 0s
+
+  // How far along their way any guests who are swapping have come, from 0 to 1.
+  pub live walked = (F64((@watched - standing_time).ms()) / F64(walking_time.ms())).clamp(0.0, 1.0)
 
   // Time is counted in frames, which a hidden tab doesn't get, so nothing happens unseen.
   task keep_time {
@@ -27,7 +34,7 @@ pub helper visit(party: Party, seed: Int) {
       last_frame = now
       match @evening.phase {
         :introduced(turn) if @watched >= shows_for(turn.is_match()) => advance(:move_on)
-        :swapping(_) => advance(:sit_down)
+        :swapping(_) if @watched >= standing_time + walking_time => advance(:sit_down)
         else => {}
       }
     }

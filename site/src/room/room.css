@@ -45,7 +45,7 @@
 }
 
 .guest :global(.figure) { transform-origin: 50% 100% }
-.dancing { scale: 0.56 }
+.dancing { z-index: clamp(0, var(--y) - 130, 1); scale: 0.56 }
 .dancing .place-card { display: none }
 
 @media (prefers-reduced-motion: no-preference) {
