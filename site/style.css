@@ -8,14 +8,28 @@
   --paper: #fffaf0;
   --offer: #ffe49c;
   --wish: #d3defe;
-  --heart: #dd2f66;
+  --heart: #d02a62;
+  --faded: #6b5870;
+  --rule: #ead9c4;
+  --unlucky: #3f76b5;
+  --forgetting: #5d3a78;
+  --knowable: #f5b722;
+  --radius: 0.75rem;
 }
+
+body { background: var(--paper); color: var(--ink) }
+
+/* Each kind of turn has its own wool, wherever the review shows it. */
+.match { --wool: var(--heart) }
+.unlucky { --wool: var(--unlucky) }
+.forgetting { --wool: var(--forgetting) }
 
 h1, h2, h3, p, ul, ol, dl, dd, figure { margin: 0 }
 
 /* The drawings rely on round ends, since a dash of no length is how they make a dot. */
 svg { stroke-linecap: round; stroke-linejoin: round }
 .figure { display: block; width: 100%; overflow: visible }
+.portrait { display: block; flex: none; border-radius: 50%; background: #f7dfb5; box-shadow: 0 0 0 2px #fff }
 
 /* Each party has its own hour of the day. */
 .at-tea {

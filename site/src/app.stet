@@ -1,5 +1,6 @@
 import ./play/garden { Garden }
 import ./play/visiting
+import ./review/screen { Review }
 import ./rules/party { Party }
 
 view Page(party: Party = :tea, seed: Int = 1) at "/" {
@@ -7,7 +8,12 @@ view Page(party: Party = :tea, seed: Int = 1) at "/" {
 }
 
 view Visit(party: Party, seed: Int) {
+  var is_reviewing = false
   live stay = visiting.visit(party, seed)
 
-  <Garden visit={@stay}/>
+  if @is_reviewing {
+    <Review evening={@stay.evening} people={@stay.people}/>
+  } else {
+    <Garden visit={@stay} on.review={@is_reviewing = true}/>
+  }
 }

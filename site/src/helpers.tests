@@ -26,3 +26,28 @@ pub fn play(tab: BrowserTab, picks: [(Str, Str)]) {
 }
 
 pub fn headline(tab: BrowserTab) -> Text { tab.texts(css(".headline")).join("") }
+
+pub const perfect_tea: [(Str, Str)] = [
+  ("Elsa", "Ada"), ("Quinn", "Elsa"), ("Otto", "Ada"), ("Lola", "Hugo"), ("Femi", "Parisa"),
+]
+
+pub const muddled_tea: [(Str, Str)] = [
+  ("Elsa", "Ada"),      // 1. Bad luck, and a near match at a first look.
+  ("Lola", "Quinn"),    // 2. Bad luck, but now Elsa and Quinn have both been heard.
+  ("Otto", "Quinn"),    // 3. Forgets Ada, for a near match.
+  ("Parisa", "Elsa"),   // 4. Asks Elsa again. Then Elsa and Parisa change tables.
+  ("Quinn", "Parisa"),  // 5. Forgets Elsa, and goes to the chair that she had.
+  ("Ada", "Elsa"),      // 6. Forgets Otto, for a near match.
+  ("Elsa", "Ada"),      // 7. Forgets Quinn, for the same near match.
+  ("Lola", "Hugo"),     // 8. A lucky match.
+  ("Parisa", "Femi"),   // 9. A match with the only stranger left.
+  ("Quinn", "Elsa"),    // 10. Remembered.
+  ("Otto", "Ada"),      // 11. Remembered.
+]
+
+pub fn open_review(picks: [(Str, Str)]) -> BrowserTab {
+  tab = open_tea()
+  play(tab, picks)
+  tab.click("Hear from Aunt Tilly")
+  tab
+}

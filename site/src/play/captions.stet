@@ -36,9 +36,8 @@ fn outcome(turn: Turn, people: [Person]) -> Text {
   (first, second) = (people[turn.first.guest].label, people[turn.second.guest].label)
   if turn.is_match() { return "A match! {first} and {second} are off to dance." }
   if not turn.is_near_match() { return "{first} and {second} discuss the weather." }
-  is_first_pleased = turn.first.card.wish == turn.second.card.offer
-  (pleased, unmoved) = if is_first_pleased { (first, second) } else { (second, first) }
-  "So close. {pleased} is charmed, but {unmoved} isn't."
+  (pleased, unmoved) = turn.pleased_first()
+  "So close. {people[pleased.guest].label} is charmed, but {people[unmoved.guest].label} isn't."
 }
 
 fn summary(chat: Chat, people: [Person]) -> Text {

@@ -40,7 +40,7 @@ footer {
 }
 
 .headline { font: 600 1.3rem / 1.25 var(--font-heading); text-wrap: balance }
-.detail { margin-top: 0.15rem; color: #6b5870; font-size: 0.95rem; line-height: 1.25; text-wrap: balance }
+.detail { margin-top: 0.15rem; color: var(--faded); font-size: 0.95rem; line-height: 1.25; text-wrap: balance }
 
 @media (max-width: 40rem) {
   footer { flex-direction: column; height: 6.25rem }

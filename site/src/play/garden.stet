@@ -8,7 +8,7 @@ import ./captions { caption }
 import ./guests { Guests }
 import ./visiting { visit }
 
-pub view Garden(visit: visit) {
+pub view Garden(visit: visit, on.review) {
   live party = visit.evening.party
   live plan = FloorPlan { party: @party, shape: viewport.shape }
   live words = caption(visit.evening, visit.people)
@@ -34,6 +34,11 @@ pub view Garden(visit: visit) {
         <p class="headline">{@words.headline}</p>
         <p class="detail">{@words.detail}</p>
       </div>
+      if visit.evening.phase == :over {
+        <button class="primary" autofocus on.click={on.review()}>
+          "Hear from {aunt_at(@party).label}"
+        </button>
+      }
     </footer>
   </main>
 }

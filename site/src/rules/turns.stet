@@ -12,6 +12,11 @@ pub fn Turn.is_match(self) -> Bool { @first.card.answers(@second.card) }
 
 pub fn Turn.is_near_match(self) -> Bool { @first.card.nearly_answers(@second.card) }
 
+// The two chats of a near match, starting with the guest whose wish was answered.
+pub fn Turn.pleased_first(self) -> (Chat, Chat) {
+  if @first.card.wish == @second.card.offer { (@first, @second) } else { (@second, @first) }
+}
+
 pub fn Turn.involves(self, guest: Guest) -> Bool { @first.guest == guest or @second.guest == guest }
 
 pub fn is_paired(turns: [Turn], guest: Guest) -> Bool {

@@ -1,0 +1,8 @@
+.review { display: grid; grid-template-columns: minmax(0, 1fr); gap: 2.5rem; max-width: 76rem; margin-inline: auto; padding: 1.75rem clamp(0.75rem, 3vw, 2rem) 3rem }
+.top { display: grid; grid-template-columns: 1fr 23rem; align-items: center; gap: 1.25rem 2rem }
+
+.review :global(section) { display: grid; grid-template-columns: minmax(0, 1fr); gap: 0.8rem }
+.review :global(h2) { font-size: 1.6rem }
+.review :global(.lead) { margin-top: -0.6rem; color: var(--faded) }
+
+@media (max-width: 56rem) { .top { grid-template-columns: 1fr } }

@@ -1,0 +1,19 @@
+// The aunt's review of a finished evening.
+import ../art/people { Person }
+import ../occasions { aunt_at }
+import ../rules/evening { Evening }
+import ../rules/par { par }
+import ../rules/review { tally, temptations, write_notes }
+import ./summary { Summary }
+import ./near_matches { Temptations }
+
+pub view Review(evening: Evening, people: [Person]) {
+  live notes = write_notes(evening.turns, people.size)
+
+  <main class="review light at-{evening.party.name}" on.mount={Window.focus("review")}>
+    <div class="top">
+      <Summary aunt={aunt_at(evening.party)} tally={tally(@notes)} par={par(evening.turns)}/>
+    </div>
+    <Temptations temptations={temptations(evening.turns)} people={people}/>
+  </main>
+}
