@@ -17,7 +17,7 @@
   --radius: 0.75rem;
 }
 
-body { background: var(--paper); color: var(--ink) }
+html, body { background: var(--paper); color: var(--ink) }
 
 /* Each kind of turn has its own wool, wherever the review shows it. */
 .match { --wool: var(--heart) }
@@ -25,6 +25,7 @@ body { background: var(--paper); color: var(--ink) }
 .forgetting { --wool: var(--forgetting) }
 
 h1, h2, h3, p, ul, ol, dl, dd, figure { margin: 0 }
+h1, h2, h3 { font-family: var(--font-heading); letter-spacing: 0 }
 
 /* The drawings rely on round ends, since a dash of no length is how they make a dot. */
 svg { stroke-linecap: round; stroke-linejoin: round }

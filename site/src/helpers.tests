@@ -39,7 +39,7 @@ pub const muddled_tea: [(Str, Str)] = [
   ("Quinn", "Parisa"),  // 5. Forgets Elsa, and goes to the chair that she had.
   ("Ada", "Elsa"),      // 6. Forgets Otto, for a near match.
   ("Elsa", "Ada"),      // 7. Forgets Quinn, for the same near match.
-  ("Lola", "Hugo"),     // 8. A lucky match.
+  ("Lola", "Hugo"),     // 8. A lucky match. Then Elsa and Otto change tables.
   ("Parisa", "Femi"),   // 9. A match with the only stranger left.
   ("Quinn", "Elsa"),    // 10. Remembered.
   ("Otto", "Ada"),      // 11. Remembered.
@@ -50,4 +50,12 @@ pub fn open_review(picks: [(Str, Str)]) -> BrowserTab {
   play(tab, picks)
   tab.click("Hear from Aunt Tilly")
   tab
+}
+
+// How far across the floor plan a guest is drawn.
+pub fn across(tab: BrowserTab, name: Str) -> F64 {
+  style = tab.attribute(css("[data-guest={name}]"), "style") else panic("no style")
+  (_, rest) = style.cut_text("--x:")
+  (number, _) = (rest else panic("no position")).cut(';')
+  number.trim().to_float() else panic("no number")
 }

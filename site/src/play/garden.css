@@ -3,12 +3,11 @@
   grid-template: auto minmax(0, 1fr) auto / minmax(0, 1fr);
   height: 100dvh;
   overflow: clip;
-  color: var(--ink);
 }
 
 header, footer { position: relative; z-index: 1 }
 header { display: flex; gap: 0.5rem; justify-content: space-between; padding: 0.6rem 0.75rem 0 }
-h1 { font-size: 1.1rem; letter-spacing: 0 }
+h1 { font-size: 1.1rem }
 
 .pill {
   display: flex;

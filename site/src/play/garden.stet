@@ -15,7 +15,7 @@ pub view Garden(visit: visit, on.review) {
   live turns = visit.evening.turns.size
   live couples = visit.evening.turns.count(turn => turn.is_match())
 
-  <main class="garden light at-{@party.name}">
+  <main class="garden at-{@party.name}">
     <header>
       <div class="pill">
         <h1>{title(@party)}</h1>

@@ -1,5 +1,5 @@
 import test_tabs { BrowserTab, css, wait }
-import ../helpers { headline, introduce, open_tea, play }
+import ../helpers { across, headline, introduce, open_tea, play }
 
 with test_tabs
 
@@ -12,13 +12,6 @@ fn open_before_swap() -> BrowserTab {
 }
 
 fn seating(tab: BrowserTab) -> Text { tab.texts(css(".place-card")).join(" ") }
-
-fn across(tab: BrowserTab, name: Str) -> F64 {
-  style = tab.attribute(css("[data-guest={name}]"), "style") else panic("no style")
-  (_, rest) = style.cut_text("--x:")
-  (number, _) = (rest else panic("no position")).cut(';')
-  number.trim().to_float() else panic("no number")
-}
 
 const first_seating = "Elsa Otto Quinn Ada Lola Parisa Hugo Femi"
 const second_seating = "Parisa Otto Quinn Ada Lola Elsa Hugo Femi"

@@ -6,14 +6,16 @@ import ../rules/par { par }
 import ../rules/review { tally, temptations, write_notes }
 import ./summary { Summary }
 import ./near_matches { Temptations }
+import ./turn_by_turn { TurnByTurn }
 
 pub view Review(evening: Evening, people: [Person]) {
   live notes = write_notes(evening.turns, people.size)
 
-  <main class="review light at-{evening.party.name}" on.mount={Window.focus("review")}>
+  <main class="review at-{evening.party.name}" on.mount={Window.focus("review")}>
     <div class="top">
       <Summary aunt={aunt_at(evening.party)} tally={tally(@notes)} par={par(evening.turns)}/>
     </div>
+    <TurnByTurn evening={evening} people={people} notes={@notes}/>
     <Temptations temptations={temptations(evening.turns)} people={people}/>
   </main>
 }

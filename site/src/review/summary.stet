@@ -8,10 +8,7 @@ pub view Summary(aunt: Person, tally: Tally, par: Int) {
 
   <header>
     <div class="aunt">
-      <Portrait
-        person={aunt}
-        mood={if tally.forgotten == 0 { Mood.delighted } else { Mood.talking }}
-      />
+      <Portrait person={aunt} mood={if tally.forgotten == 0 { Mood.delighted } else { Mood.calm }}/>
     </div>
     <div>
       <h1 id="review" tabindex="-1">"{aunt.label} puts down her knitting"</h1>

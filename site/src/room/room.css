@@ -49,6 +49,16 @@
 .dancing .place-card { display: none }
 
 @media (prefers-reduced-motion: no-preference) {
+  .dancing::after {
+    content: "♥";
+    position: absolute;
+    inset: -22% 0 auto;
+    color: #ff7f9e;
+    font-size: calc(38 * var(--unit));
+    text-align: center;
+    animation: float 3s calc(var(--x) * -37ms) infinite ease-out;
+  }
+
   .guest :global(.eyes) { transform-origin: 0 47px; animation: blink 5s calc(var(--x) * -17ms) infinite }
   .talking :global(.head) { transform-origin: 50px 70px; animation: sway 0.45s 4 alternate ease-in-out }
   .walking :global(.figure) { animation: sway 0.2s infinite alternate ease-in-out }
@@ -57,3 +67,4 @@
 
 @keyframes blink { 0%, 96%, 100% { scale: 1 } 98% { scale: 1 0.1 } }
 @keyframes sway { from { rotate: -4deg } to { rotate: 4deg } }
+@keyframes float { from { opacity: 0 } 15% { opacity: 1 } 60%, to { opacity: 0; translate: 0 -90% } }

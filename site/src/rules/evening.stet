@@ -21,6 +21,7 @@ pub type Evening {
   pub readonly phase: Phase,
   pub readonly turns: List<Turn>,
   pub readonly chairs: List<Chair>,
+  pub readonly seatings: List<List<Chair>>,
   guests: GuestList,
   rng: Rng,
 }
@@ -29,6 +30,8 @@ pub type Evening {
   claim every later in 0..@chairs.size {
     every earlier in 0..later { @chairs[earlier] != @chairs[later] }
   }
+  // `seatings` has the chairs as they were on each turn.
+  claim @seatings.size == @turns.size
   // Every chat shows the guest's true card, and nobody is introduced to themselves.
   claim every turn in @turns {
     is_true(turn.first, @guests.cards)
@@ -52,7 +55,7 @@ pub fn Evening.new(party: Party, seed: Int) -> Evening {
   var rng = random.new(seed)
   guests = GuestList.deal(party, edit rng)
   chairs = List<Chair>.filled_by(guests.cards.size, guest => guest)
-  Evening { party, phase: :mingling, turns: [], chairs, guests, rng }
+  Evening { party, phase: :mingling, turns: [], chairs, seatings: [], guests, rng }
 }
 
 pub fn Evening.is_single(self, guest: Guest) -> Bool {
@@ -88,6 +91,7 @@ pub fn Evening.advance(edit self, step: Step) -> Bool {
     (:chatting(first), :chat(guest)) if @is_single(guest) and guest != first.guest => {
       turn = Turn { first, second: @hear(guest) }
       @turns.push(turn)
+      @seatings.push(@chairs)
       @phase = :introduced(turn)
     }
     (:introduced(_), :move_on) => @move_on()
