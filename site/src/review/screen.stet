@@ -3,10 +3,11 @@ import ../art/people { Person }
 import ../occasions { aunt_at }
 import ../rules/evening { Evening }
 import ../rules/par { par }
-import ../rules/review { tally, temptations, write_notes }
+import ../rules/review { courtships, tally, temptations, write_notes }
 import ./summary { Summary }
 import ./near_matches { Temptations }
 import ./turn_by_turn { TurnByTurn }
+import ./waiting { Waiting }
 
 pub view Review(evening: Evening, people: [Person]) {
   live notes = write_notes(evening.turns, people.size)
@@ -17,5 +18,6 @@ pub view Review(evening: Evening, people: [Person]) {
     </div>
     <TurnByTurn evening={evening} people={people} notes={@notes}/>
     <Temptations temptations={temptations(evening.turns)} people={people}/>
+    <Waiting courtships={courtships(@notes)} turns={evening.turns} people={people}/>
   </main>
 }
