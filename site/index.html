@@ -4,6 +4,8 @@
   <meta charset="utf-8">
   <meta name="viewport" content="width=device-width, initial-scale=1">
   <title>The Aunts Remember Everyone</title>
+  <meta name="description" content="A matchmaking memory game, with an aunt who tells your bad luck from your forgetting.">
+  <link rel="icon" href="icon.svg">
   %SCRIPTS%
   %STYLES%
 </head>

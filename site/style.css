@@ -15,9 +15,13 @@
   --forgetting: #5d3a78;
   --knowable: #f5b722;
   --radius: 0.75rem;
+  --font-size: 1rem;
 }
 
 html, body { background: var(--paper); color: var(--ink) }
+
+button:not(.plain), .button { min-height: 2.5rem; font-weight: 600 }
+button.icon, .button.icon { min-width: 2.5rem }
 
 /* Each kind of turn has its own wool, wherever the review shows it. */
 .match { --wool: var(--heart) }

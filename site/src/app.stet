@@ -1,18 +1,28 @@
+// Chooses the screen from the address, which names a party and the seed that deals its guests.
+import widgets/toasts
+import ./home/invitations { Home }
+import ./occasions { title }
 import ./play/garden { Garden }
 import ./play/visiting
 import ./review/screen { Review }
 import ./rules/party { Party }
 
-view Page(party: Party = :tea, seed: Int = 1) at "/" {
-  <Visit key="{party.name} {seed}" party={party} seed={seed}/>
+view Page(party: Party? = none, seed: Int? = none) at "/" {
+  if party is some(chosen) and seed is some(number) {
+    <Visit key="{chosen.name} {number}" party={chosen} seed={number}/>
+  } else {
+    <Home/>
+  }
+  <toasts.ToastList/>
 }
 
 view Visit(party: Party, seed: Int) {
   var is_reviewing = false
   live stay = visiting.visit(party, seed)
 
+  <title>"{title(party)} · The Aunts Remember Everyone"</title>
   if @is_reviewing {
-    <Review evening={@stay.evening} people={@stay.people}/>
+    <Review evening={@stay.evening} people={@stay.people} seed={seed}/>
   } else {
     <Garden visit={@stay} on.review={@is_reviewing = true}/>
   }

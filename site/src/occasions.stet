@@ -1,4 +1,4 @@
-// What each party is called, and which aunt keeps watch there.
+// What each party is called, which aunt keeps watch there, and its address.
 import ./art/people { Person }
 import ./rules/party { Party }
 
@@ -13,3 +13,7 @@ pub table aunt_at(party: Party) -> Person {
   :supper  => :aunt_vera
   :wedding => :aunt_zora
 }
+
+pub fn address(party: Party, seed: Int) -> Href { "?party={party.name}&seed={seed}" }
+
+pub fn fresh_seed() -> Int { Random.below(1_000_000) }

@@ -19,6 +19,8 @@ h1 { font-size: 1.1rem }
   white-space: nowrap;
 }
 
+.pill :is(a, button) { border-radius: 50% }
+.pill a { margin: 0 0 0 -1rem }
 .progress { gap: 1rem; font-weight: 600; font-variant-numeric: tabular-nums }
 
 /* Its height is fixed, so that the guests don't shift as the words change. */

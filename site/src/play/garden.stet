@@ -1,4 +1,5 @@
 // The screen on which the game is played. It fills the window and never scrolls.
+import icons { Icon }
 import ../occasions { aunt_at, title }
 import ../room/floor_plan { FloorPlan }
 import ../room/knitting { KnittingAunt }
@@ -18,6 +19,9 @@ pub view Garden(visit: visit, on.review) {
   <main class="garden at-{@party.name}">
     <header>
       <div class="pill">
+        <a class="button ghost icon" href="?" aria-label="Leave the party">
+          <Icon name={icons.arrow_left}/>
+        </a>
         <h1>{title(@party)}</h1>
       </div>
       <p class="pill progress">

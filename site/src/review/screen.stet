@@ -5,16 +5,18 @@ import ../rules/evening { Evening }
 import ../rules/par { par }
 import ../rules/review { courtships, tally, temptations, write_notes }
 import ./summary { Summary }
+import ./farewell { Farewell }
 import ./near_matches { Temptations }
 import ./turn_by_turn { TurnByTurn }
 import ./waiting { Waiting }
 
-pub view Review(evening: Evening, people: [Person]) {
+pub view Review(evening: Evening, people: [Person], seed: Int) {
   live notes = write_notes(evening.turns, people.size)
 
   <main class="review at-{evening.party.name}" on.mount={Window.focus("review")}>
     <div class="top">
       <Summary aunt={aunt_at(evening.party)} tally={tally(@notes)} par={par(evening.turns)}/>
+      <Farewell party={evening.party} seed={seed}/>
     </div>
     <TurnByTurn evening={evening} people={people} notes={@notes}/>
     <Temptations temptations={temptations(evening.turns)} people={people}/>

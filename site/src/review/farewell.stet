@@ -1,0 +1,28 @@
+// What to do after the review: play again, or send the same party to a friend.
+import browser
+import icons { Icon }
+import widgets/toasts
+import ../occasions { address, fresh_seed }
+import ../rules/party { Party }
+
+pub view Farewell(party: Party, seed: Int) {
+  var next_seed = fresh_seed()
+
+  <nav class="row" aria-label="What next">
+    <a class="button primary" href={address(party, @next_seed)}>"Play again"</a>
+    <a class="button" href="?">"All parties"</a>
+    <button on.click={await copy_invitation(party, seed)}>
+      <Icon name={icons.link}/>"Invite a friend"
+    </button>
+  </nav>
+}
+
+fn copy_invitation(party: Party, seed: Int) {
+  (path, _) = Window.address().cut('?')
+  link = "{window.origin}{path}{address(party, seed)}"
+  if await Clipboard.write(link) {
+    toasts.show("Link copied. Your friend will meet the same guests.", kind: :success)
+  } else {
+    toasts.show("This browser wouldn't copy the link: {link}", kind: :error, duration: 0s)
+  }
+}
