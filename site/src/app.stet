@@ -7,23 +7,22 @@ import ./play/visiting
 import ./review/screen { Review }
 import ./rules/party { Party }
 
-view Page(party: Party? = none, seed: Int? = none) at "/" {
+view Page(party: Party? = none, seed: Int? = none, edit review: Bool = false) at "/" {
   if party is some(chosen) and seed is some(number) {
-    <Visit key="{chosen.name} {number}" party={chosen} seed={number}/>
+    <Visit key="{chosen.name} {number}" party={chosen} seed={number} wants_review={edit @review}/>
   } else {
     <Home/>
   }
   <toasts.ToastList/>
 }
 
-view Visit(party: Party, seed: Int) {
-  var is_reviewing = false
+view Visit(party: Party, seed: Int, edit wants_review: Bool) {
   live stay = visiting.visit(party, seed)
 
   <title>"{title(party)} · The Aunts Remember Everyone"</title>
-  if @is_reviewing {
+  if @wants_review and @stay.evening.phase == :over {
     <Review evening={@stay.evening} people={@stay.people} seed={seed}/>
   } else {
-    <Garden visit={@stay} on.review={@is_reviewing = true}/>
+    <Garden visit={@stay} on.review={@wants_review = true}/>
   }
 }

@@ -18,3 +18,4 @@ h2 { font-size: 1.45rem }
 p { color: var(--faded); font-size: 0.92rem }
 .choices { grid-column: 1 / 3; display: flex; gap: 0.5rem }
 .choices a { flex: 1 }
+.best { color: var(--heart); font-size: 0.85rem; font-weight: 600 }

@@ -2,7 +2,10 @@
 import ../art/figure { Portrait }
 import ../how_to_play { HowToPlay }
 import ../occasions { address, aunt_at, fresh_seed, title }
+import ../rules/diary { Score }
 import ../rules/party { Party }
+import ../saved
+import ../wording { how_often }
 import ./banner { Banner }
 
 pub view Home() {
@@ -25,9 +28,23 @@ view Invitation(party: Party) {
     <div>
       <h2>{title(party)}</h2>
       <p>"{party.guest_count()} guests, and {aunt_at(party).label}"</p>
+      if saved.diary.best(party) is some(score) { <p class="best">{describe(score)}</p> }
     </div>
     <div class="choices">
-      <a class="button primary" href={address(party, @seed)}>{welcome(party)}</a>
+      if saved.diary.unfinished(party) is some(begun) {
+        <a
+          class="button primary"
+          href={address(party, begun)}
+          aria-label="Carry on at {title(party)}"
+        >
+          "Carry on"
+        </a>
+        <a class="button" href={address(party, @seed)} aria-label="Start over at {title(party)}">
+          "Start over"
+        </a>
+      } else {
+        <a class="button primary" href={address(party, @seed)}>{welcome(party)}</a>
+      }
     </div>
   </li>
 }
@@ -36,4 +53,9 @@ table welcome(party: Party) -> Str {
   :tea     => "Start with tea"
   :supper  => "Stay for supper"
   :wedding => "Brave the wedding"
+}
+
+fn describe(score: Score) -> Text {
+  lapses = if score.forgotten == 0 { "nothing" } else { how_often(score.forgotten) }
+  "Best: forgot {lapses} in {score.turns} turns"
 }

@@ -1,7 +1,10 @@
 // The player's visit to one party: the evening's state, and the timing of what they see.
 import ../art/people { cast }
+import ../rules/diary { Entry, Score }
 import ../rules/evening { Evening, Step }
 import ../rules/party { Guest, Party }
+import ../rules/review { tally, write_notes }
+import ../saved
 
 const miss_shows_for = 4s
 const match_shows_for = 1800ms
@@ -14,7 +17,8 @@ const standing_time = 900ms
 const walking_time = 2s
 
 pub helper visit(party: Party, seed: Int) {
-  pub var evening = Evening(party, seed)
+  var steps = saved.diary.steps(party, seed)
+  pub var evening = Evening.after(party, seed, @steps)
   pub live people = cast(party.guest_count(), seed)
 
   // How long the present phase has been in view.
@@ -47,10 +51,19 @@ pub helper visit(party: Party, seed: Int) {
   }
 
   fn advance(step: Step) {
-    if @evening.advance(step) { @watched = 0s }
+    if not @evening.advance(step) { return }
+    @watched = 0s
+    @steps.push(step)
+    saved.write(Entry { party, seed, steps: @steps, score: score(@evening) })
   }
 }
 
 fn shows_for(is_match: Bool) -> Duration {
   if is_match { match_shows_for } else { miss_shows_for }
+}
+
+fn score(evening: Evening) -> Score? {
+  if evening.phase != :over { return none }
+  notes = write_notes(evening.turns, evening.chairs.size)
+  Score { forgotten: tally(notes).forgotten, turns: notes.size }
 }

@@ -4,6 +4,7 @@ import ../art/people { Person }
 import ../art/pictures { Picture }
 import ../rules/review { Temptation }
 import ../rules/turns { Turn }
+import ../wording { how_often }
 
 pub view Temptations(temptations: [Temptation], people: [Person]) {
   <section>
@@ -39,12 +40,4 @@ view NearMatch(turns: [Turn], people: [Person]) {
     <Picture thing={unmoved.card.wish}/>
     "But {other.label} hoped for {unmoved.card.wish.name}, and {one.label} offered {pleased.card.offer.name}."
   </p>
-}
-
-fn how_often(times: Size) -> Text {
-  match times {
-    1 => "once"
-    2 => "twice"
-    else => "{times} times"
-  }
 }

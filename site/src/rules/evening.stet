@@ -58,6 +58,12 @@ pub fn Evening.new(party: Party, seed: Int) -> Evening {
   Evening { party, phase: :mingling, turns: [], chairs, seatings: [], guests, rng }
 }
 
+pub fn Evening.after(party: Party, seed: Int, steps: [Step]) -> Evening {
+  var evening = Evening(party, seed)
+  for step in steps { _ = evening.advance(step) }
+  evening
+}
+
 pub fn Evening.is_single(self, guest: Guest) -> Bool {
   guest < @chairs.size and not is_paired(@turns, guest)
 }

@@ -1,4 +1,5 @@
 // The three parties, from the easiest to the hardest.
+import json { Json }
 
 // A party has fewer things than couples, or as many, so that the same pictures keep coming up.
 // Two guests change tables after every `turns_per_swap` turns.
@@ -7,6 +8,8 @@ pub table Party | tables: Size | chairs_per_table: Size | things: Size | turns_p
   supper        | 4            | 3                      | 5            | 4
   wedding       | 6            | 3                      | 7            | 3
 }
+
+pub Party is Json
 
 // Guests are numbered from 0, and so are chairs, one table after another.
 pub type Guest = Size

@@ -1,0 +1,75 @@
+import test_tabs { css, open_tab, wait }
+import ../helpers {
+  across, headline, introduce, muddled_tea, open_review, open_tea, play, tea_address,
+}
+
+with test_tabs
+
+test "a reload keeps the couples, the seating and the open chat" {
+  tab = open_tea()
+  play(tab, muddled_tea[..8])
+  tab.click("Ada")
+  elsas_place = across(tab, "Elsa")
+  tab.reload()
+  expect tab.texts(css(".progress span")) == ["8 turns", "1 of 4 couples"]
+  expect across(tab, "Elsa") == elsas_place and tab.count(css("[data-guest=Ada] .bubble")) == 1
+}
+
+test "a swap that a reload interrupts is shown again from the start" {
+  tab = open_tea()
+  start = across(tab, "Elsa")
+  play(tab, muddled_tea[..3])
+  introduce(tab, "Parisa", "Elsa")
+  wait(6s)
+  expect across(tab, "Elsa") > start
+  tab.reload()
+  expect headline(tab) == "Elsa and Parisa are changing tables." and across(tab, "Elsa") == start
+}
+
+test "a party that was left can be carried on from the invitations" {
+  tab = open_tea()
+  play(tab, [("Elsa", "Quinn")])
+  tab.click("Leave the party")
+  expect tab.count(css(".choices a")) == 4
+  tab.click("Carry on at Afternoon tea")
+  expect tab.texts(css(".progress span")) == ["1 turn", "1 of 4 couples"]
+}
+
+test "a finished party keeps its review, and puts its score on the invitation" {
+  tab = open_review(muddled_tea)
+  tab.reload()
+  expect tab.texts(css("dd")) == ["4", "2", "5"]
+  tab.click("All parties")
+  expect tab.texts(css(".best")) == ["Best: forgot 5 times in 11 turns"]
+  expect tab.count(css(".choices a")) == 3
+}
+
+test "the aunt says nothing before the end, even if the address asks" {
+  tab = open_tab("{tea_address}&review=true")
+  expect tab.count(css(".seated")) == 8 and tab.count(css(".scarf .stripe")) == 0
+}
+
+test "two tabs at different parties both keep their place" {
+  (tea, supper) = (open_tea(), open_tab("/?party=supper&seed=1"))
+  introduce(tea, "Elsa", "Otto")
+  introduce(supper, "Elsa", "Otto")
+  for tab in [tea, supper] {
+    tab.reload()
+    expect tab.is_visible("1 turn")
+  }
+}
+
+test "a damaged diary starts the evening afresh" {
+  tab = open_tea()
+  play(tab, [("Elsa", "Quinn")])
+  tab.store(:local, "diary", "not a diary")
+  tab.reload()
+  expect tab.is_visible("0 turns")
+}
+
+test "the game goes on when nothing can be saved" {
+  tab = open_tea()
+  tab.set_storage_full(true)
+  play(tab, [("Elsa", "Quinn"), ("Otto", "Ada")])
+  expect tab.count(css(".dancing")) == 4
+}

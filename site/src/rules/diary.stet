@@ -1,0 +1,53 @@
+// What the browser keeps between visits: the latest evenings, and the best result at each party.
+import json { Json }
+import ./evening { Step }
+import ./party { Party }
+
+const evenings_kept = 12
+
+// An evening is kept as the steps that were taken. Taking them again restores it, and the rules
+// refuse any that a damaged copy shouldn't have.
+pub data Entry { party: Party, seed: Int, steps: List<Step>, score: Score? }
+
+// A score belongs to a finished evening.
+pub data Score { forgotten: Int, turns: Int }
+
+data Best { party: Party, score: Score }
+
+pub type Diary { entries: List<Entry> = [], bests: List<Best> = [] }
+pub Diary is Json
+
+pub fn Diary.new() -> Diary { Diary {} }
+
+pub fn Diary.write(edit self, take entry: Entry) {
+  party = entry.party
+  if entry.score is some(score) and @is_beaten_by(party, score) {
+    @bests.retain(best => best.party != party)
+    @bests.push(Best { party, score })
+  }
+
+  @entries.retain(other => other.party != party or other.seed != entry.seed)
+  @entries.insert(0, entry)
+  @entries.truncate(evenings_kept)
+}
+
+// Less forgetting comes first, since the number of turns is partly luck.
+fn Diary.is_beaten_by(self, party: Party, score: Score) -> Bool {
+  best = @best(party) else return true
+  (score.forgotten, score.turns) < (best.forgotten, best.turns)
+}
+
+pub fn Diary.best(self, party: Party) -> Score? {
+  @bests.first_where(best => best.party == party)?.score
+}
+
+pub fn Diary.steps(self, party: Party, seed: Int) -> List<Step> {
+  entry = @entries.first_where(entry => entry.party == party and entry.seed == seed) else return []
+  entry.steps
+}
+
+// The seed of the latest evening at this party, if the player left before the end.
+pub fn Diary.unfinished(self, party: Party) -> Int? {
+  latest = try @entries.first_where(entry => entry.party == party)
+  if latest.score is none { latest.seed } else { none }
+}

@@ -1,0 +1,33 @@
+fn begun(party: Party, seed: Int) -> Entry { Entry { party, seed, steps: [:chat(0)], score: none } }
+
+fn finished(forgotten: Int, turns: Int) -> Entry {
+  Entry { ..begun(:tea, turns), score: Score { forgotten, turns } }
+}
+
+test "the best evening has the least forgetting, and then the fewest turns" {
+  var diary = Diary()
+  for (forgotten, turns) in [(2, 6), (1, 9), (1, 8), (1, 10), (3, 5)] {
+    diary.write(finished(forgotten, turns))
+  }
+
+  expect diary.best(:tea) == Score { forgotten: 1, turns: 8 }
+  expect diary.best(:supper) is none
+}
+
+test "only the latest evening at a party is offered to carry on" {
+  var diary = Diary()
+  for entry in [begun(:tea, 1), begun(:tea, 2), begun(:supper, 3)] { diary.write(entry) }
+  expect Party.all.map(party => diary.unfinished(party)) == [2, 3, none]
+  diary.write(finished(0, 4))
+  expect diary.unfinished(:tea) is none
+}
+
+test "the thirteenth evening pushes out the oldest, but not its score" {
+  var diary = Diary()
+  diary.write(finished(0, 4))
+  for seed in 1..=11 { diary.write(begun(:supper, seed)) }
+  diary.write(begun(:supper, 11))
+  expect diary.steps(:tea, 4) == [:chat(0)]
+  diary.write(begun(:supper, 12))
+  expect diary.steps(:tea, 4) == [] and diary.best(:tea) is not none
+}
