@@ -6,22 +6,21 @@
 }
 
 header, footer { position: relative; z-index: 1 }
-header { display: flex; gap: 0.5rem; justify-content: space-between; padding: 0.6rem 0.75rem 0 }
-h1 { font-size: 1.1rem }
+header { display: grid; grid-template-columns: 1fr auto 1fr; justify-items: start; gap: 0.4rem; padding: 0.6rem 0.75rem 0 }
+h1 { padding-right: 1rem; font-size: 1.1rem }
 
 .pill {
   display: flex;
   align-items: center;
   min-height: 2.5rem;
-  padding: 0 1rem;
   border-radius: 2rem;
   background: var(--paper);
   white-space: nowrap;
 }
 
 .pill :is(a, button) { border-radius: 50% }
-.pill a { margin: 0 0 0 -1rem }
-.progress { gap: 1rem; font-weight: 600; font-variant-numeric: tabular-nums }
+.tools { justify-self: end }
+.progress { gap: 0.9rem; padding: 0 1rem; font-weight: 600; font-variant-numeric: tabular-nums }
 
 /* Its height is fixed, so that the guests don't shift as the words change. */
 footer {
@@ -38,13 +37,26 @@ footer {
   background: var(--paper);
   box-shadow: 0 4px 18px #1c102840;
   text-align: center;
+  overflow: clip;
 }
+
+.time-left { position: absolute; bottom: 0; height: 4px; background: var(--knowable) }
 
 .headline { font: 600 1.3rem / 1.25 var(--font-heading); text-wrap: balance }
 .detail { margin-top: 0.15rem; color: var(--faded); font-size: 0.95rem; line-height: 1.25; text-wrap: balance }
 
 @media (max-width: 40rem) {
-  footer { flex-direction: column; height: 6.25rem }
+  h1 { position: absolute; clip-path: inset(50%) }
+  .progress { font-size: 0.9rem }
+  footer { flex-direction: column; height: 6.5rem }
   .headline { font-size: 1.1rem }
   .detail { font-size: 0.85rem }
+}
+
+@media (max-height: 30rem) {
+  header { position: absolute; inset: 0 0 auto; padding-top: 0.3rem }
+  .garden { grid-template-rows: minmax(0, 1fr) auto }
+  footer { height: 3.25rem; margin-bottom: 0.3rem }
+  .headline { font-size: 1rem }
+  .detail { font-size: 0.8rem }
 }

@@ -1,48 +1,87 @@
 // The screen on which the game is played. It fills the window and never scrolls.
 import icons { Icon }
+import widgets/shortcuts
+import ../art/people { Person }
 import ../occasions { aunt_at, title }
 import ../room/floor_plan { FloorPlan }
 import ../room/knitting { KnittingAunt }
 import ../room/room { Room }
+import ../rules/evening { Evening }
+import ../rules/party { Guest }
 import ../viewport
 import ./captions { caption }
 import ./guests { Guests }
+import ./help { Help }
 import ./visiting { visit }
 
 pub view Garden(visit: visit, on.review) {
+  var keyboard = shortcuts.Listener()
   live party = visit.evening.party
   live plan = FloorPlan { party: @party, shape: viewport.shape }
-  live words = caption(visit.evening, visit.people)
-  live turns = visit.evening.turns.size
-  live couples = visit.evening.turns.count(turn => turn.is_match())
+  live chats = chat_commands(visit.people)
 
-  <main class="garden at-{@party.name}">
-    <header>
-      <div class="pill">
-        <a class="button ghost icon" href="?" aria-label="Leave the party">
-          <Icon name={icons.arrow_left}/>
-        </a>
-        <h1>{title(@party)}</h1>
-      </div>
-      <p class="pill progress">
-        <span>{@turns.with_noun("turn", "turns")}</span>
-        <span>"{@couples} of {@party.guest_count() / 2} couples"</span>
-      </p>
-    </header>
+  <main
+    class="garden at-{@party.name}"
+    on.keydown={
+      if not event.repeat and @keyboard.press(event, @chats) is some(guest) { visit.pick(guest) }
+    }
+  >
+    <TopBar evening={visit.evening} on.help={visit.set_paused(true)}/>
     <Room plan={@plan}>
-      <KnittingAunt aunt={aunt_at(@party)} rows={@turns}/>
+      <KnittingAunt aunt={aunt_at(@party)} rows={visit.evening.turns.size}/>
       <Guests visit={visit} plan={@plan}/>
     </Room>
-    <footer>
-      <div role="status">
-        <p class="headline">{@words.headline}</p>
-        <p class="detail">{@words.detail}</p>
-      </div>
-      if visit.evening.phase == :over {
-        <button class="primary" autofocus on.click={on.review()}>
-          "Hear from {aunt_at(@party).label}"
-        </button>
-      }
-    </footer>
+    <CaptionBar visit={visit} on.review={on.review()}/>
+    if visit.is_paused { <Help on.close={visit.set_paused(false)}/> }
   </main>
+}
+
+// Each guest's key is their initial.
+fn chat_commands(people: [Person]) -> List<shortcuts.Command<Guest>> {
+  List.filled_by(people.size, guest => shortcuts.Command<Guest> {
+    id: guest,
+    label: "Chat with {people[guest].label}",
+    keys: people[guest].name.first_bytes(1),
+  })
+}
+
+view TopBar(evening: Evening, on.help) {
+  live couples = evening.turns.count(turn => turn.is_match())
+
+  <header>
+    <div class="pill">
+      <a class="button ghost icon" href="?" aria-label="Leave the party">
+        <Icon name={icons.arrow_left}/>
+      </a>
+      <h1>{title(evening.party)}</h1>
+    </div>
+    <p class="pill progress">
+      <span>{evening.turns.size.with_noun("turn", "turns")}</span>
+      <span>"{@couples} of {evening.party.guest_count() / 2} couples"</span>
+    </p>
+    <div class="pill tools">
+      <button class="ghost icon" aria-label="Help and settings" on.click={on.help()}>
+        <Icon name={icons.circle_question_mark}/>
+      </button>
+    </div>
+  </header>
+}
+
+view CaptionBar(visit: visit, on.review) {
+  live words = caption(visit.evening, visit.people)
+
+  <footer>
+    <div role="status">
+      <p class="headline">{@words.headline}</p>
+      <p class="detail">{@words.detail}</p>
+    </div>
+    if visit.evening.phase == :over {
+      <button class="primary" autofocus on.click={on.review()}>
+        "Hear from {aunt_at(visit.evening.party).label}"
+      </button>
+    }
+    if visit.time_left is some(share) {
+      <div class="time-left" style.width="{share * 100.0}%"></div>
+    }
+  </footer>
 }

@@ -16,33 +16,46 @@ const shortest_look = 500ms
 const standing_time = 900ms
 const walking_time = 2s
 
+// A longer gap between frames means that the page was hidden or stalled, so it isn't counted.
+const longest_frame_ms = 100
+
 pub helper visit(party: Party, seed: Int) {
   var steps = saved.diary.steps(party, seed)
   pub var evening = Evening.after(party, seed, @steps)
+  pub var is_paused = false
   pub live people = cast(party.guest_count(), seed)
 
   // How long the present phase has been in view.
   var watched = 0s
 
-  // How far along their way any guests who are swapping have come, from 0 to 1.
-  pub live walked = (F64((@watched - standing_time).ms()) / F64(walking_time.ms())).clamp(0.0, 1.0)
+  // How long the present phase lasts, or none if it waits for the player.
+  live duration: Duration? = match @evening.phase {
+    :introduced(turn) if turn.is_match() => match_shows_for
+    :introduced(_) if not saved.settings.is_unhurried => miss_shows_for
+    :swapping(_) => standing_time + walking_time
+    else => none
+  }
+
+  // These two run between 0 and 1.
+  pub live time_left = @duration.map(whole => 1.0 - share(@watched, whole))
+  pub live walked = share(@watched - standing_time, walking_time)
 
   // Time is counted in frames, which a hidden tab doesn't get, so nothing happens unseen.
   task keep_time {
-    run while @evening.phase is :introduced(_) | :swapping(_)
+    run while not @is_paused and @evening.phase is :introduced(_) | :swapping(_)
 
     var last_frame = await Window.next_frame()
     loop {
       now = await Window.next_frame()
-      @watched += Duration.from_ms((now - last_frame).to_int_clamped(0, 100))
+      @watched += Duration.from_ms((now - last_frame).round().to_int_clamped(0, longest_frame_ms))
       last_frame = now
-      match @evening.phase {
-        :introduced(turn) if @watched >= shows_for(turn.is_match()) => advance(:move_on)
-        :swapping(_) if @watched >= standing_time + walking_time => advance(:sit_down)
-        else => {}
+      if @duration is some(whole) and @watched >= whole {
+        advance(if @evening.phase is :swapping(_) { :sit_down } else { :move_on })
       }
     }
   }
+
+  pub fn set_paused(is_on: Bool) { @is_paused = is_on }
 
   // A pick during an introduction ends it, and starts the next turn unless a swap comes first.
   pub fn pick(guest: Guest) {
@@ -58,8 +71,8 @@ pub helper visit(party: Party, seed: Int) {
   }
 }
 
-fn shows_for(is_match: Bool) -> Duration {
-  if is_match { match_shows_for } else { miss_shows_for }
+fn share(part: Duration, whole: Duration) -> F64 {
+  (F64(part.ms()) / F64(whole.ms())).clamp(0.0, 1.0)
 }
 
 fn score(evening: Evening) -> Score? {
