@@ -6,9 +6,13 @@ import test_tabs { BrowserTab, css, open_tab, wait }
 // So the couples are Elsa and Quinn, Otto and Ada, Lola and Hugo, and Parisa and Femi.
 pub const tea_address = "/?party=tea&seed=1"
 
-pub fn open_tea() -> BrowserTab {
-  tab = open_tab(tea_address)
+pub fn open_tea() -> BrowserTab { open_muted(tea_address) }
+
+// Sound needs a real browser, which is much slower than the simulated one.
+pub fn open_muted(address: Str) -> BrowserTab {
+  tab = open_tab(address)
   tab.set_frame_rate(10)
+  if tab.attribute("Mute", "aria-pressed") == "false" { tab.click("Mute") }
   tab
 }
 

@@ -3,7 +3,7 @@ import json { Json }
 import storage
 import ./rules/diary { Diary, Entry }
 
-pub data Settings { is_unhurried: Bool = false }
+pub data Settings { is_unhurried: Bool = false, is_muted: Bool = false }
 pub Settings is Json
 
 live settings_slot = storage.slot("settings", Settings {})
@@ -15,3 +15,5 @@ pub live diary = @diary_slot.value
 pub fn write(entry: Entry) { @diary_slot.change(it => it.write(entry)) }
 
 pub fn set_unhurried(is_on: Bool) { @settings_slot.change(it => it.is_unhurried = is_on) }
+
+pub fn set_muted(is_on: Bool) { @settings_slot.change(it => it.is_muted = is_on) }

@@ -8,6 +8,7 @@ import ../room/knitting { KnittingAunt }
 import ../room/room { Room }
 import ../rules/evening { Evening }
 import ../rules/party { Guest }
+import ../saved
 import ../viewport
 import ./captions { caption }
 import ./guests { Guests }
@@ -47,6 +48,7 @@ fn chat_commands(people: [Person]) -> List<shortcuts.Command<Guest>> {
 
 view TopBar(evening: Evening, on.help) {
   live couples = evening.turns.count(turn => turn.is_match())
+  live is_muted = saved.settings.is_muted
 
   <header>
     <div class="pill">
@@ -60,6 +62,14 @@ view TopBar(evening: Evening, on.help) {
       <span>"{@couples} of {evening.party.guest_count() / 2} couples"</span>
     </p>
     <div class="pill tools">
+      <button
+        class="ghost icon"
+        aria-label="Mute"
+        aria-pressed={@is_muted}
+        on.click={saved.set_muted(not @is_muted)}
+      >
+        <Icon name={if @is_muted { icons.volume_x } else { icons.volume_2 }}/>
+      </button>
       <button class="ghost icon" aria-label="Help and settings" on.click={on.help()}>
         <Icon name={icons.circle_question_mark}/>
       </button>

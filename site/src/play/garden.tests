@@ -95,3 +95,15 @@ test "the evening ends when everyone is dancing" {
   ])
   expect tab.count(css(".dancing")) == 8 and tab.is_visible("That took 5 turns.")
 }
+
+test "muting lasts through a reload, and the game plays with the sound back on" {
+  set_time_limit(120s)
+  tab = open_tea()
+  tab.reload()
+  expect tab.attribute("Mute", "aria-pressed") == "true"
+  tab.click("Mute")
+  expect tab.attribute("Mute", "aria-pressed") == "false"
+  introduce(tab, "Elsa", "Quinn")
+  wait(2s)
+  expect tab.count(css(".dancing")) == 2
+}

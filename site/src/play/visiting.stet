@@ -5,6 +5,8 @@ import ../rules/evening { Evening, Step }
 import ../rules/party { Guest, Party }
 import ../rules/review { tally, write_notes }
 import ../saved
+import ./chimes
+import ./tunes { tune }
 
 const miss_shows_for = 4s
 const match_shows_for = 1800ms
@@ -68,6 +70,7 @@ pub helper visit(party: Party, seed: Int) {
     @watched = 0s
     @steps.push(step)
     saved.write(Entry { party, seed, steps: @steps, score: score(@evening) })
+    if not saved.settings.is_muted { chimes.play(tune(@evening.phase)) }
   }
 }
 
