@@ -1,5 +1,5 @@
-import test_tabs { css, open_tab }
-import ./helpers { open_review, perfect_tea, tea_address }
+import test_tabs { css, open_tab, wait }
+import ./helpers { introduce, open_muted, open_review, perfect_tea, tea_address }
 
 with test_tabs
 
@@ -34,4 +34,34 @@ test "a friend's link is for the same party" {
   expect tab.is_visible("Link copied. Your friend will meet the same guests.")
   link = tab.copied() else panic("nothing was copied")
   expect link.starts_with("http") and link.ends_with(tea_address)
+}
+
+test "on a small phone, every guest and the whole caption are on the screen at once" {
+  set_time_limit(120s)
+  for party in ["tea", "supper", "wedding"] {
+    tab = open_muted("/?party={party}&seed=1")
+    tab.resize(360, 640)
+    introduce(tab, "Elsa", "Femi")
+    wait(1s)
+    (room, caption) = (tab.bounding_box(css(".room")), tab.bounding_box(css("footer")))
+    expect room.x >= 0.0 and room.x + room.width <= 360.5 and room.y >= 0.0
+    expect room.y + room.height <= caption.y + 0.5 and caption.y + caption.height <= 640.0
+    expect tab.bounding_box(css("footer [role=status]")).height <= caption.height
+    expect tab.bounding_box("Elsa").width >= 44.0
+  }
+}
+
+test "the review and the invitations fit a small phone" {
+  set_time_limit(120s)
+  tab = open_review(perfect_tea)
+  tab.resize(360, 640)
+  expect not tab.overflows_horizontally(css("html"))
+  tab.click("All parties")
+  expect not tab.overflows_horizontally(css("html"))
+}
+
+test "clicking at random breaks nothing" {
+  set_time_limit(120s)
+  open_review(perfect_tea).run_random_steps(30)
+  open_muted("/?party=supper&seed=2").run_random_steps(60)
 }

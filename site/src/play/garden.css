@@ -45,8 +45,9 @@ footer {
 .headline { font: 600 1.3rem / 1.25 var(--font-heading); text-wrap: balance }
 .detail { margin-top: 0.15rem; color: var(--faded); font-size: 0.95rem; line-height: 1.25; text-wrap: balance }
 
+@media (max-width: 40rem), (max-height: 30rem) { h1 { position: absolute; clip-path: inset(50%) } }
+
 @media (max-width: 40rem) {
-  h1 { position: absolute; clip-path: inset(50%) }
   .progress { font-size: 0.9rem }
   footer { flex-direction: column; height: 6.5rem }
   .headline { font-size: 1.1rem }

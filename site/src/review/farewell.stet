@@ -8,7 +8,7 @@ import ../rules/party { Party }
 pub view Farewell(party: Party, seed: Int) {
   var next_seed = fresh_seed()
 
-  <nav class="row" aria-label="What next">
+  <nav aria-label="What next">
     <a class="button primary" href={address(party, @next_seed)}>"Play again"</a>
     <a class="button" href="?">"All parties"</a>
     <button on.click={await copy_invitation(party, seed)}>

@@ -3,7 +3,9 @@ li { display: grid; align-content: start; gap: 0.55rem; margin: 0; padding: 1rem
 
 .faces { display: flex; align-items: center }
 .faces :global(.portrait) { width: 2.75rem; margin-right: -0.35rem }
-h3 { flex: 1; margin-left: 0.9rem; font-size: 1.1rem }
+.names { flex: 1; margin-left: 0.9rem }
+h3 { font-size: 1.1rem }
+.when { color: var(--faded); font-size: 0.85rem }
 strong { padding: 0.1rem 0.6rem; border-radius: 1rem; background: var(--forgetting); color: #fff; font-size: 0.85rem; white-space: nowrap }
 
 .fits, .fails { display: flex; align-items: center; gap: 0.7rem; font-size: 0.92rem; line-height: 1.3 }

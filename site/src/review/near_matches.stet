@@ -29,7 +29,12 @@ view NearMatch(turns: [Turn], people: [Person]) {
   <div class="faces">
     <Portrait person={one} mood={:delighted}/>
     <Portrait person={other} mood={:sheepish}/>
-    <h3>"{one.label} and {other.label}"</h3>
+    <div class="names">
+      <h3>"{one.label} and {other.label}"</h3>
+      <p class="when">
+        "{if turns.size == 1 { "Turn" } else { "Turns" }} {turns.map(turn => "{turn.first.turn}").join(", ")}"
+      </p>
+    </div>
     <strong>{how_often(turns.size)}</strong>
   </div>
   <p class="fits">

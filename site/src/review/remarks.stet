@@ -53,7 +53,7 @@ fn excuse(note: Note, partner: Chat, people: [Person]) -> Text {
     return " You had the right chair, but {people[partner.guest].label} had changed tables."
   }
 
-  if note.turn.is_near_match() {
+  if note.was_tempted {
     " {people[note.turn.second.guest].label} was only half right."
   } else {
     ""

@@ -1,5 +1,6 @@
-.review { display: grid; grid-template-columns: minmax(0, 1fr); gap: 2.5rem; max-width: 76rem; margin-inline: auto; padding: 1.75rem clamp(0.75rem, 3vw, 2rem) 3rem }
-.top { display: grid; grid-template-columns: 1fr 23rem; align-items: center; gap: 1.25rem 2rem }
+.review { display: grid; grid-template-columns: minmax(0, 1fr); gap: 2rem; max-width: 76rem; margin-inline: auto; padding: 1.75rem clamp(0.75rem, 3vw, 2rem) 3rem }
+.top { display: grid; grid-template-columns: 1fr 25rem; align-items: center; gap: 0.75rem 2rem }
+.top > :global(header) { grid-row: span 2 }
 
 .review :global(section) { display: grid; grid-template-columns: minmax(0, 1fr); gap: 0.8rem }
 .review :global(h2) { font-size: 1.6rem }

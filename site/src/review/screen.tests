@@ -17,6 +17,7 @@ test "near matches are listed with the most tempting first" {
   tab = open_review(muddled_tea)
   expect tab.texts(css(".temptation h3")) == ["Elsa and Ada", "Otto and Quinn"]
   expect tab.texts(css(".temptation strong")) == ["twice", "once"]
+  expect tab.texts(css(".temptation .when")) == ["Turns 6, 7", "Turn 3"]
   expect tab.is_visible("Elsa hoped for tea, and Ada offered just that.")
   expect tab.is_visible("But Ada hoped for stars, and Elsa offered painting.")
 }

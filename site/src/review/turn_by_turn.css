@@ -27,7 +27,4 @@ h3 { font-size: 1.2rem }
 .knowable { display: grid; gap: 0.3rem; padding: 0; list-style: none }
 .knowable li { margin: 0; padding: 0.25rem 0.7rem; border-left: 5px solid var(--knowable); border-radius: 0.3rem; background: #fff4d2 }
 
-@media (max-width: 56rem) {
-  .replay { grid-template-columns: minmax(0, 1fr) }
-  figure { order: -1 }
-}
+@media (max-width: 56rem) { .replay { grid-template-columns: minmax(0, 1fr) } }

@@ -78,7 +78,7 @@ view Commentary(note: Note, people: [Person], aunt: Person) {
     } else {
       <ul class="knowable">
         for at, pair in note.knowable key at {
-          <li>"{people[pair.one].label} and {people[pair.other].label} were a knowable match."</li>
+          <li>"Knowable: {people[pair.one].label} and {people[pair.other].label}"</li>
         }
       </ul>
     }

@@ -58,8 +58,7 @@ test "the flashback shows what had been heard by then, and keeps the strangers s
   expect tab.attribute(css("[data-guest=Ada] .wish .picture"), "data-thing") == "stars"
   expect tab.texts(css("[data-guest=Otto] .order")) == ["1st"]
   expect tab.texts(css("[data-guest=Quinn] .order")) == ["2nd"]
-  expect tab.texts(css(".knowable li"))
-    == ["Elsa and Quinn were a knowable match.", "Otto and Ada were a knowable match."]
+  expect tab.texts(css(".knowable li")) == ["Knowable: Elsa and Quinn", "Knowable: Otto and Ada"]
   expect tab.texts(css(".recalled:has(.halo) .place-card")) == ["Elsa", "Otto", "Quinn", "Ada"]
   expect tab.count(css(".threads path")) == 2
 

@@ -50,6 +50,15 @@
   text-shadow: 0 0 2px #fff, 0 0 2px #fff;
 }
 
+.sign { display: none; justify-content: center; opacity: 0.7 }
+.sign :global(svg) { width: calc(22 * var(--unit)); height: auto }
+
+/* On a phone, only the guests at tea are large enough for the words. */
+@container (max-width: 520px) {
+  :global(.garden:not(.at-tea)) .words { display: none }
+  :global(.garden:not(.at-tea)) .sign { display: flex }
+}
+
 @media (prefers-reduced-motion: no-preference) {
   .bubble { animation: pop 0.2s cubic-bezier(0.3, 1.5, 0.6, 1) }
 }

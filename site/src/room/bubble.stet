@@ -1,5 +1,6 @@
 // What a guest says. The offer is stacked on the wish, so that a bubble is no wider than a chair
 // and can't hide its neighbor's.
+import icons { Icon }
 import ../art/pictures { Picture }
 import ../rules/cards { Card }
 
@@ -7,11 +8,13 @@ import ../rules/cards { Card }
 pub view Bubble(card: Card, reply: Card? = none) {
   <div class="bubble" aria-hidden="true">
     <div class="half offer" class.answered={reply?.wish == card.offer}>
-      <span>"offers"</span>
+      <span class="words">"offers"</span>
+      <span class="sign"><Icon name={icons.gift}/></span>
       <Picture thing={card.offer}/>
     </div>
     <div class="half wish" class.answered={reply?.offer == card.wish}>
-      <span>"hopes for"</span>
+      <span class="words">"hopes for"</span>
+      <span class="sign"><Icon name={icons.sparkles}/></span>
       <Picture thing={card.wish}/>
     </div>
   </div>

@@ -3,7 +3,7 @@ import ./knowable { Pair, knowable_matches }
 import ./turns { Turn }
 import ./verdict { Verdict, is_fair, judge, recall }
 
-pub data Note { turn: Turn, verdict: Verdict, knowable: List<Pair> }
+pub data Note { turn: Turn, verdict: Verdict, knowable: List<Pair>, was_tempted: Bool }
 
 pub fn write_notes(turns: [Turn], guest_count: Size) -> List<Note> {
   // Each turn has a note, which owes nothing to what was revealed later.
@@ -16,6 +16,7 @@ pub fn write_notes(turns: [Turn], guest_count: Size) -> List<Note> {
     turn: turns[at],
     verdict: judge(turns[..at], turns[at]),
     knowable: knowable_matches(turns[..at], turns[at].first, guest_count),
+    was_tempted: is_tempted(turns[..at], turns[at]),
   })
 }
 
