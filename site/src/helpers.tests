@@ -57,9 +57,11 @@ pub fn open_review(picks: [(Str, Str)]) -> BrowserTab {
 }
 
 // How far across the floor plan a guest is drawn.
-pub fn across(tab: BrowserTab, name: Str) -> F64 {
-  style = tab.attribute(css("[data-guest={name}]"), "style") else panic("no style")
-  (_, rest) = style.cut_text("--x:")
-  (number, _) = (rest else panic("no position")).cut(';')
-  number.trim().to_float() else panic("no number")
+pub fn across(tab: BrowserTab, name: Str) -> F64 { style_number(tab, "[data-guest={name}]", "--x") }
+
+pub fn style_number(tab: BrowserTab, selector: Str, property: Str) -> F64 {
+  style = tab.attribute(css(selector), "style") else panic("no style")
+  (_, rest) = style.cut_text("{property}:")
+  (value, _) = (rest else panic("no such property")).cut(';')
+  value.replace("%", "").trim().to_float() else panic("no number")
 }

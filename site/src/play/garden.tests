@@ -1,5 +1,5 @@
 import test_tabs { BrowserTab, css, open_tab, wait }
-import ../helpers { headline, introduce, open_tea, play }
+import ../helpers { headline, introduce, open_tea, play, style_number }
 
 with test_tabs
 
@@ -23,6 +23,7 @@ test "a chat shows the guest's offer and wish, and waits for the second pick" {
   wait(20s)
   expect bubble(tab, "Elsa") == "painting, tea" and tab.count(css(".bubble")) == 1
   expect tab.is_visible("Elsa offers painting and hopes for tea. Who would suit?")
+  expect headline(tab) == "“I paint a fair portrait. I'd kill for a cup of tea.”"
 }
 
 test "a miss shows both cards for four seconds, and then leaves no trace of them" {
@@ -31,10 +32,20 @@ test "a miss shows both cards for four seconds, and then leaves no trace of them
   wait(3800ms)
   expect bubble(tab, "Elsa") == "painting, tea" and bubble(tab, "Parisa") == "music, stars"
   expect headline(tab) == "Elsa and Parisa discuss the weather."
+  expect tab.is_visible(
+    "Elsa offers painting and hopes for tea. Parisa offers music and hopes for stars."
+  )
   expect tab.count(css(".answered")) == 0
   wait(500ms)
   expect tab.count(css(".picture")) == 0 and not tab.screen().contains("painting")
   expect tab.texts(css(".progress span")) == ["1 turn", "0 of 4 couples"]
+}
+
+test "a bar shrinks with the time that the pictures have left" {
+  tab = open_tea()
+  introduce(tab, "Elsa", "Parisa")
+  wait(1s)
+  expect 74.0 < style_number(tab, ".time-left", "width") < 80.0
 }
 
 test "a near match says whose wish was answered, whichever was picked first" {

@@ -33,6 +33,7 @@ test "a swap is announced, and the two walk all the way to each other's chairs" 
 
   expect last == end and across(tab, "Parisa") == start
   expect seating(tab) == second_seating and tab.count(css(".walking")) == 0
+  expect tab.attribute("Elsa", "aria-description") == "At table 2"
 }
 
 test "hurrying can't skip a swap, or start a chat during one" {

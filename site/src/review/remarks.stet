@@ -50,7 +50,7 @@ fn evidence(chat: Chat) -> Text {
 // Says why the player may have gone astray, if there's a likely reason.
 fn excuse(note: Note, partner: Chat, people: [Person]) -> Text {
   if note.turn.second.chair == partner.chair {
-    return " You had the right chair, but {people[partner.guest].label} had changed tables."
+    return " You had the right chair, but {people[partner.guest].label} had moved."
   }
 
   if note.was_tempted {

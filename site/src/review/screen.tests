@@ -20,6 +20,8 @@ test "near matches are listed with the most tempting first" {
   expect tab.texts(css(".temptation .when")) == ["Turns 6, 7", "Turn 3"]
   expect tab.is_visible("Elsa hoped for tea, and Ada offered just that.")
   expect tab.is_visible("But Ada hoped for stars, and Elsa offered painting.")
+  expect tab.attribute(css(".temptation:first-child .fits .picture"), "data-thing") == "tea"
+  expect tab.attribute(css(".temptation:first-child .fails .picture"), "data-thing") == "stars"
 }
 
 test "an evening with only bad luck has nothing held against it" {

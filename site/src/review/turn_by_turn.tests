@@ -21,7 +21,7 @@ test "each turn has its mark and the aunt's reason" {
     ),
     (
       "Forgot the partner",
-      "Quinn needed Elsa, who offered painting and hoped for tea on turn 4. You had the right chair, but Elsa had changed tables.",
+      "Quinn needed Elsa, who offered painting and hoped for tea on turn 4. You had the right chair, but Elsa had moved.",
     ),
     (
       "Forgot the partner",
@@ -75,6 +75,16 @@ test "the flashback seats the guests where they were on that turn" {
   show_turn(tab, 5)
   expect across(tab, "Parisa") == elsas_chair
   expect across(tab, "Elsa") != elsas_chair
+}
+
+test "a thread joins a knowable couple at the chairs that they've moved to" {
+  tab = open_review(muddled_tea)
+  show_turn(tab, 11)
+  path = tab.attribute(css(".threads path"), "d") else panic("no thread")
+  expect path.starts_with("M{across(tab, "Otto")} ") and path.ends_with(" {across(tab, "Ada")} 212")
+  show_turn(tab, 9)
+  last = tab.attribute(css(".threads path:first-child"), "d") else panic("no thread")
+  expect last.starts_with("M{across(tab, "Elsa")} ")
 }
 
 test "the buttons and the arrow keys step through the turns, and stop at the ends" {
