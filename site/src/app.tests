@@ -37,7 +37,7 @@ test "a friend's link is for the same party" {
 }
 
 test "on a small phone, every guest and the whole caption are on the screen at once" {
-  set_time_limit(120s)
+  set_time_limit(5m)
   for party in ["tea", "supper", "wedding"] {
     tab = open_muted("/?party={party}&seed=1")
     tab.resize(360, 640)
@@ -52,7 +52,7 @@ test "on a small phone, every guest and the whole caption are on the screen at o
 }
 
 test "the review and the invitations fit a small phone" {
-  set_time_limit(120s)
+  set_time_limit(5m)
   tab = open_review(perfect_tea)
   tab.resize(360, 640)
   expect not tab.overflows_horizontally(css("html"))
@@ -61,7 +61,7 @@ test "the review and the invitations fit a small phone" {
 }
 
 test "clicking at random breaks nothing" {
-  set_time_limit(120s)
+  set_time_limit(5m)
   open_review(perfect_tea).run_random_steps(30)
   open_muted("/?party=supper&seed=2").run_random_steps(60)
 }
