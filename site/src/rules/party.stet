@@ -15,6 +15,18 @@ pub Party is Json
 pub type Guest = Size
 pub type Chair = Size
 
-pub fn Party.guest_count(self) -> Size { @tables * @chairs_per_table }
+pub fn Party.guest_count(self) -> Size {
+  claim result == match self {
+    :tea => 8
+    :supper => 12
+    :wedding => 18
+  }
 
-pub fn Party.table_of(self, chair: Chair) -> Size { chair / @chairs_per_table }
+  @tables * @chairs_per_table
+}
+
+pub fn Party.table_of(self, chair: Chair) -> Size {
+  claim result * @chairs_per_table <= chair < (result + 1) * @chairs_per_table
+
+  chair / @chairs_per_table
+}

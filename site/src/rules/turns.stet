@@ -8,17 +8,39 @@ pub data Chat { guest: Guest, card: Card, chair: Chair, turn: Int }
 // The player chats with two guests, and introduces them to each other.
 pub data Turn { first: Chat, second: Chat }
 
-pub fn Turn.is_match(self) -> Bool { @first.card.answers(@second.card) }
+pub fn Turn.is_match(self) -> Bool {
+  claim result == (wishes_answered(self) == 2)
 
-pub fn Turn.is_near_match(self) -> Bool { @first.card.nearly_answers(@second.card) }
+  @first.card.answers(@second.card)
+}
+
+pub fn Turn.is_near_match(self) -> Bool {
+  claim result == (wishes_answered(self) == 1)
+
+  @first.card.nearly_answers(@second.card)
+}
+
+spec fn wishes_answered(turn: Turn) -> Int {
+  (one, other) = (turn.first.card, turn.second.card)
+  Int(one.wish == other.offer) + Int(other.wish == one.offer)
+}
 
 // The two chats of a near match, starting with the guest whose wish was answered.
 pub fn Turn.pleased_first(self) -> (Chat, Chat) {
+  claim result == (@first, @second) or result == (@second, @first)
+  claim if @is_near_match() { result.0.card.wish == result.1.card.offer }
+
   if @first.card.wish == @second.card.offer { (@first, @second) } else { (@second, @first) }
 }
 
-pub fn Turn.involves(self, guest: Guest) -> Bool { @first.guest == guest or @second.guest == guest }
+pub fn Turn.involves(self, guest: Guest) -> Bool {
+  claim result == [@first.guest, @second.guest].has(guest)
+
+  @first.guest == guest or @second.guest == guest
+}
 
 pub fn is_paired(turns: [Turn], guest: Guest) -> Bool {
+  claim result == any turn in turns { wishes_answered(turn) == 2 and turn.involves(guest) }
+
   turns.any(turn => turn.is_match() and turn.involves(guest))
 }
