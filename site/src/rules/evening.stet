@@ -25,24 +25,48 @@ pub type Evening {
   guests: GuestList,
   rng: Rng,
 }
-  // `chairs` has each guest's chair, and no two share one.
-  claim @chairs.size == @guests.cards.size
-  claim every later in 0..@chairs.size {
-    every earlier in 0..later { @chairs[earlier] != @chairs[later] }
-  }
-  // `seatings` has the chairs as they were on each turn.
+  // `chairs` has each guest's chair, and `seatings` has the chairs as they were on each turn.
+  claim @guests.cards.size == @party.guest_count()
+  claim is_seating(@chairs, @guests.cards.size)
   claim @seatings.size == @turns.size
-  // Every chat shows the guest's true card, and nobody is introduced to themselves.
-  claim every turn in @turns {
-    is_true(turn.first, @guests.cards)
-      and is_true(turn.second, @guests.cards)
-      and turn.first.guest != turn.second.guest
+  claim every seating in @seatings { is_seating(seating, @guests.cards.size) }
+  // Every chat has the guest's true card, the chair that they had then, and its turn's number.
+  claim every at, turn in @turns {
+    is_true(turn.first, @guests.cards, @seatings[at], at + 1)
+      and is_true(turn.second, @guests.cards, @seatings[at], at + 1)
   }
-  claim if @phase is :chatting(chat) { is_true(chat, @guests.cards) }
-  // A swap is between two tables.
-  claim if @phase is :swapping(swap) { crosses_tables(swap, @party, @chairs) }
+  // Nobody is introduced to themselves, or to anyone once they're dancing.
+  claim every at, turn in @turns {
+    turn.first.guest != turn.second.guest
+      and not is_paired(@turns[..at], turn.first.guest)
+      and not is_paired(@turns[..at], turn.second.guest)
+  }
+  // What's on show agrees with the record.
+  claim if @phase is :chatting(chat) {
+    is_true(chat, @guests.cards, @chairs, @turns.size + 1) and not is_paired(@turns, chat.guest)
+  }
+  claim if @phase is :introduced(turn) { @turns.last() == turn and @seatings.last() == @chairs }
+  // A swap is between two tables, and takes nobody from the dance floor.
+  claim if @phase is :swapping(swap) {
+    crosses_tables(swap, @party, @chairs)
+      and not is_paired(@turns, swap.one)
+      and not is_paired(@turns, swap.other)
+  }
+  // The evening is over when the last couple has gone to dance, and no sooner.
+  claim if @phase is not :introduced(_) {
+    (@phase == :over) == every guest in 0..@chairs.size { is_paired(@turns, guest) }
+  }
 
-spec fn is_true(chat: Chat, cards: [Card]) -> Bool { cards.get(chat.guest) == chat.card }
+// Each guest has one of the party's chairs, and no two share one.
+spec fn is_seating(chairs: [Chair], guest_count: Int) -> Bool {
+  chairs.size == guest_count and every later in 0..chairs.size {
+    chairs[later] < guest_count and every earlier in 0..later { chairs[earlier] != chairs[later] }
+  }
+}
+
+spec fn is_true(chat: Chat, cards: [Card], chairs: [Chair], turn: Int) -> Bool {
+  cards.get(chat.guest) == chat.card and chairs.get(chat.guest) == chat.chair and chat.turn == turn
+}
 
 spec fn crosses_tables(swap: Swap, party: Party, chairs: [Chair]) -> Bool {
   swap.one < chairs.size
@@ -52,6 +76,8 @@ spec fn crosses_tables(swap: Swap, party: Party, chairs: [Chair]) -> Bool {
 
 // The same party and seed always give the same evening.
 pub fn Evening.new(party: Party, seed: Int) -> Evening {
+  claim result.party == party and result.phase == :mingling and result.turns.is_empty()
+
   var rng = random.new(seed)
   guests = GuestList.deal(party, edit rng)
   chairs = List<Chair>.filled_by(guests.cards.size, guest => guest)
@@ -65,6 +91,8 @@ pub fn Evening.after(party: Party, seed: Int, steps: [Step]) -> Evening {
 }
 
 pub fn Evening.is_single(self, guest: Guest) -> Bool {
+  claim result == (guest < @party.guest_count() and not is_paired(@turns, guest))
+
   guest < @chairs.size and not is_paired(@turns, guest)
 }
 
@@ -83,13 +111,32 @@ pub fn Evening.advance(edit self, step: Step) -> Bool {
     @chairs == old @chairs
   }
 
-  // The record grows by the two chats that are being shown, and by nothing else.
+  // A guest who is dancing stays so, and their chair isn't given away.
+  claim every guest in 0..@chairs.size {
+    if is_paired(old @turns, guest) {
+      is_paired(@turns, guest) and @chairs[guest] == (old @chairs)[guest]
+    }
+  }
+
+  // The record grows by the two chats that are being shown and the seating, and by nothing else.
   claim if result and @phase is :introduced(turn) {
     @turns == old @turns + [turn]
+      and @seatings == old @seatings + [old @chairs]
       and old @phase == :chatting(turn.first)
       and step == :chat(turn.second.guest)
   } else {
-    @turns == old @turns
+    @turns == old @turns and @seatings == old @seatings
+  }
+
+  // A step that's taken leads to the phase that the player would expect.
+  claim if result {
+    match step {
+      :chat(guest) if old @phase == :mingling => @phase is :chatting(chat) and chat.guest == guest
+      :chat(_) => @phase is :introduced(_)
+      :move_on if @is_swap_due() => @phase is :swapping(_)
+      :move_on => @phase is :mingling | :over
+      :sit_down => @phase == :mingling
+    }
   }
 
   match (@phase, step) {
@@ -121,6 +168,21 @@ spec fn Evening.allows(self, step: Step) -> Bool {
   }
 }
 
+// Two guests change tables every few turns, if more than one couple is left and they aren't all at
+// one table.
+spec fn Evening.is_swap_due(self) -> Bool {
+  singles = @not_dancing()
+  @turns.size % @party.turns_per_swap == 0 and singles.size > 2 and any one in singles {
+    any other in singles {
+      @party.table_of(@chairs[one]) != @party.table_of(@chairs[other])
+    }
+  }
+}
+
+spec fn Evening.not_dancing(self) -> [Int] {
+  range_list(0, @chairs.size).filter(guest => not is_paired(@turns, guest))
+}
+
 // The guest whose chair `guest` will have once the swap is over.
 pub fn Swap.counterpart(self, guest: Guest) -> Guest {
   if guest == @one { @other } else if guest == @other { @one } else { guest }
@@ -132,6 +194,7 @@ fn Evening.hear(self, guest: Guest) -> Chat {
 
 fn Evening.move_on(edit self) {
   claim (@phase == :over) == (every guest in 0..@chairs.size { is_paired(@turns, guest) })
+  claim if (old self).is_swap_due() { @phase is :swapping(_) } else { @phase is :mingling | :over }
 
   singles = @singles()
   if singles.is_empty() {
@@ -149,11 +212,19 @@ fn Evening.move_on(edit self) {
 }
 
 fn Evening.singles(self) -> List<Guest> {
+  claim result == @not_dancing()
+
   List<Guest>.filled_by(@chairs.size, guest => guest).filter(guest => @is_single(guest))
 }
 
 // Returns none if all the singles share a table.
 fn Evening.pick_swap(edit self, singles: [Guest]) -> Swap? {
+  claim (result is not none) == any one in singles {
+    any other in singles {
+      @party.table_of(@chairs[one]) != @party.table_of(@chairs[other])
+    }
+  }
+
   one = try @rng.choice(singles)
   table = @party.table_of(@chairs[one])
   elsewhere = singles.filter(guest => @party.table_of(@chairs[guest]) != table)

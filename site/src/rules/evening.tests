@@ -45,6 +45,31 @@ test "two guests swap after the fourth turn at tea, and nobody chats until they 
   expect (swap.one < 4) != (swap.other < 4)
 }
 
+test "swaps come every four turns, or every three at the wedding" (seed: Int) {
+  for (party, expected) in [(Party.tea, 3), (Party.supper, 3), (Party.wedding, 4)] {
+    var evening = Evening(party, seed), swaps = 0
+    for _ in 0..12 {
+      miss(edit evening)
+      if evening.advance(:sit_down) { swaps += 1 }
+    }
+
+    expect swaps == expected
+  }
+}
+
+test "a chat after a swap has the new chair, and the earlier seatings are kept" (seed: Int) {
+  var evening = Evening(:tea, seed)
+  for _ in 0..4 { miss(edit evening) }
+  :swapping(swap) = evening.phase else panic("nobody is swapping")
+  expect evening.advance(:sit_down)
+  introduce(edit evening, swap.one, swap.other)
+
+  turn = evening.turns[4]
+  expect (turn.first.turn, turn.first.chair) == (5, swap.other)
+  expect (turn.second.turn, turn.second.chair) == (5, swap.one)
+  expect evening.seatings[3] == [0, 1, 2, 3, 4, 5, 6, 7] and evening.seatings[4] == evening.chairs
+}
+
 test "whatever has happened, the evening can be finished" (party: Party, seed: Int, picks: [u8]) {
   var evening = Evening(party, seed)
   for pick in picks {
