@@ -1,7 +1,7 @@
 // Deals a card to each guest, so that everyone has exactly one partner.
 import random { Rng }
 import ./cards { Card, Thing }
-import ./party { Party }
+import ./party { Guest, Party }
 
 // A guest's number is their place in `cards`.
 pub type GuestList { pub readonly cards: List<Card> }
@@ -33,6 +33,16 @@ pub fn GuestList.deal(party: Party, edit rng: Rng) -> GuestList {
 
   guests.shuffle(edit rng)
   guests
+}
+
+// The one other guest who fits. It's only for proofs, so no code can ask.
+pub spec fn GuestList.partner_of(self, guest: Guest) -> Guest {
+  require guest < @cards.size
+  claim result < @cards.size and result != guest
+  claim every other, card in @cards { card.answers(@cards[guest]) == (other == result) }
+  claim every other, card in @cards { card.answers(@cards[result]) == (other == guest) }
+
+  @cards.find_where(card => card.answers(@cards[guest])) else guest
 }
 
 // Adds a guest who has this card, and their partner, unless that would give anyone a second one.

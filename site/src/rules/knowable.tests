@@ -21,6 +21,11 @@ test "the last stranger can be placed without a chat" {
   expect knowable_after([(0, 1), (2, 3), (4, 5)], 7) == [(6, 7)]
 }
 
+test "nobody is placed by elimination while four guests are unaccounted for" {
+  expect knowable_after([(0, 1), (2, 3)], 4) == []
+  expect knowable_after([(0, 1), (2, 4)], 3) == [(2, 3)]
+}
+
 // The slow model lists every way to pair the singles off that agrees with what has been heard.
 fn pairings(singles: [Guest], heard: [Guest]) -> List<List<(Guest, Guest)>> {
   one = singles.first() else return [[]]
