@@ -6,6 +6,8 @@ import ./guest_list { GuestList }
 import ./party { Chair, Guest, Party }
 import ./turns { Chat, Turn, is_paired }
 
+part proofs/evening
+
 // Two guests who are on their way to each other's chairs.
 pub data Swap { one: Guest, other: Guest }
 

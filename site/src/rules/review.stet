@@ -1,5 +1,5 @@
 // The aunt's review of a whole evening, made from the record of turns.
-import ./knowable { Pair, knowable_matches }
+import ./knowable { Pair, knowable_matches, lists_knowable }
 import ./turns { Turn }
 import ./verdict { Verdict, is_fair, judge, recall }
 
@@ -9,7 +9,7 @@ pub fn write_notes(turns: [Turn], guest_count: Size) -> List<Note> {
   // Each turn has a note, which owes nothing to what was revealed later.
   claim result.size == turns.size
   claim every at, note in result {
-    note.turn == turns[at] and is_fair(note.verdict, turns[..at], turns[at])
+    note.turn == turns[at] and is_sound(note, turns[..at], guest_count)
   }
 
   List<Note>.filled_by(turns.size, at => Note {
@@ -18,6 +18,13 @@ pub fn write_notes(turns: [Turn], guest_count: Size) -> List<Note> {
     knowable: knowable_matches(turns[..at], turns[at].first, guest_count),
     was_tempted: is_tempted(turns[..at], turns[at]),
   })
+}
+
+// All of a note follows from its own turn and the earlier ones.
+pub spec fn is_sound(note: Note, earlier: [Turn], guest_count: Int) -> Bool {
+  is_fair(note.verdict, earlier, note.turn)
+    and lists_knowable(note.knowable, earlier, note.turn.first, guest_count)
+    and note.was_tempted == is_tempted(earlier, note.turn)
 }
 
 pub data Tally { matches: Int, unlucky: Int, forgotten: Int }

@@ -11,7 +11,11 @@ pub type Verdict =
   | forgot_partner(Chat)  // A miss, although the right partner had been heard.
   | asked_again(Chat)     // A miss with a guest who had been heard, and so was known not to fit.
 
-pub fn Verdict.is_forgetting(self) -> Bool { self is :forgot_partner(_) | :asked_again(_) }
+pub fn Verdict.is_forgetting(self) -> Bool {
+  claim result == (self is not :remembered(_) | :first_try | :unlucky)
+
+  self is :forgot_partner(_) | :asked_again(_)
+}
 
 pub fn judge(earlier: [Turn], turn: Turn) -> Verdict {
   claim is_fair(result, earlier, turn)
