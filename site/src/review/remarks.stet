@@ -15,6 +15,15 @@ pub table Mark   | label: Str           | wool: Literal | icon: icons.Drawing {
 }
 
 pub fn mark(note: Note) -> Mark {
+  // A stripe has the color of the figure that it counts toward, so bad luck never looks like a
+  // slip.
+  claim (result.wool == "forgetting") == note.verdict.is_forgetting()
+  claim (result.wool == "unlucky") == (note.verdict == :unlucky)
+
+  // A match is put down to luck only if it wasn't knowable.
+  claim (result == :lucky)
+    == (note.verdict == :first_try and not note.knowable.has(pair_of(note.turn)))
+
   match note.verdict {
     :remembered(_) => :remembered
     :first_try => if note.knowable.has(pair_of(note.turn)) { :worked_out } else { :lucky }

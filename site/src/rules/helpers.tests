@@ -1,5 +1,6 @@
 import ./cards { Card }
-import ./party { Guest }
+import ./evening { Evening }
+import ./party { Guest, Party }
 import ./turns { Chat, Turn }
 
 // A small party to reason about by hand. The couples are 0 and 1, 2 and 3, 4 and 5, and 6 and 7.
@@ -31,3 +32,29 @@ pub fn sample_turns(picks: [(Guest, Guest)]) -> List<Turn> {
 pub const muddled_picks: List<(Guest, Guest)> = [
   (0, 2), (1, 3), (3, 1), (0, 2), (2, 0), (1, 0), (4, 5), (2, 3), (6, 7),
 ]
+
+// Tries these picks at a real party, and then finishes the evening by trying every pair in order.
+pub fn played_out(party: Party, seed: Int, picks: [u8]) -> Evening {
+  var evening = Evening(party, seed)
+  for pick in picks { chat(edit evening, Int(pick) % party.guest_count()) }
+  for guest in 0..party.guest_count() {
+    if evening.phase is :chatting(_) { chat(edit evening, guest) }
+  }
+
+  for one in 0..party.guest_count() {
+    for other in one + 1..party.guest_count() {
+      if not evening.is_single(one) or not evening.is_single(other) { continue }
+      chat(edit evening, one)
+      chat(edit evening, other)
+    }
+  }
+
+  expect evening.phase == :over
+  evening
+}
+
+fn chat(edit evening: Evening, guest: Guest) {
+  _ = evening.advance(:chat(guest))
+  _ = evening.advance(:move_on)
+  _ = evening.advance(:sit_down)
+}

@@ -1,5 +1,5 @@
 import ./evening { Evening }
-import ./helpers { muddled_picks, sample_turns }
+import ./helpers { muddled_picks, played_out, sample_turns }
 import ./party { Guest, Party }
 import ./review { tally, temptations, write_notes }
 import ./verdict { recall }
@@ -35,4 +35,45 @@ test "a player who forgets nothing is never blamed, and finishes on par" (party:
   expect tally(write_notes(evening.turns, party.guest_count())).forgotten == 0
   expect temptations(evening.turns) == []
   expect evening.turns.size == par(evening.turns)
+}
+
+// The slow model plays each turn out, and keeps the cards of those who are still waiting.
+fn turns_with_perfect_memory(order: [Card]) -> Int {
+  var strangers = order.reversed(), waiting = List<Card>(), turns = 0
+  while not strangers.is_empty() or not waiting.is_empty() {
+    turns += 1
+    known = waiting.first_where(card => waiting.has(partner_card(card)))
+    first = known else strangers.pop() else panic("nobody is left to meet")
+    second = if waiting.has(partner_card(first)) {
+      partner_card(first)
+    } else {
+      strangers.pop() else panic("the partner is nowhere")
+    }
+
+    if second == partner_card(first) {
+      waiting.retain(card => card != first and card != second)
+    } else {
+      waiting.extend([first, second])
+    }
+  }
+
+  turns
+}
+
+fn partner_card(card: Card) -> Card { Card { offer: card.wish, wish: card.offer } }
+
+test "however the player muddles, par is what perfect memory takes in their order" (
+  party: Party,
+  seed: Int,
+  picks: [u8],
+) {
+  turns = played_out(party, seed, picks).turns
+  var order = List<Card>()
+  for turn in turns {
+    for card in [turn.first.card, turn.second.card] {
+      if not order.has(card) { order.push(card) }
+    }
+  }
+
+  expect par(turns) == turns_with_perfect_memory(order)
 }

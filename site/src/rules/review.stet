@@ -2,6 +2,7 @@
 import ./knowable { Pair, knowable_matches, lists_knowable }
 import ./turns { Turn }
 import ./verdict { Verdict, is_fair, judge, recall }
+import ./party { Guest }
 
 pub data Note { turn: Turn, verdict: Verdict, knowable: List<Pair>, was_tempted: Bool }
 
@@ -61,18 +62,55 @@ pub data Temptation { key pair: Pair, turns: List<Turn> } where not turns.is_emp
 
 // The most persistent comes first, and after that the earliest.
 pub fn temptations(turns: [Turn]) -> List<Temptation> {
+  // A pair is listed once if it ever tempted the player, with just the turns on which it did.
+  claim result.all_distinct(it => it.pair)
+  claim every it in result { it.turns == tempted_by(it.pair, turns) }
+  claim every at, turn in turns {
+    if is_tempted(turns[..at], turn) {
+      any it in result { it.pair == pair_of(turn) }
+    }
+  }
+
+  claim every at in 1..result.size { result[at - 1].turns.size >= result[at].turns.size }
+
   var by_pair = Map<Pair, List<Turn>>()
   for at, turn in turns {
+    invariant every pair: Pair {
+      by_pair.has(pair) == not tempted_by(pair, turns[..at]).is_empty()
+    }
+
+    invariant every pair, tries in by_pair { tries == tempted_by(pair, turns[..at]) }
+    invariant every done in 0..at {
+      if is_tempted(turns[..done], turns[done]) { by_pair.has(pair_of(turns[done])) }
+    }
+
     if is_tempted(turns[..at], turn) { by_pair.get_or_insert(pair_of(turn), []).push(turn) }
   }
 
   by_pair.map((pair, tries) => Temptation { pair, turns: tries }).sorted_by(it => -it.turns.size)
 }
 
+spec fn tempted_by(pair: Pair, turns: [Turn]) -> [Turn] {
+  last = turns.last() else return []
+  earlier = turns[..turns.size - 1]
+  tempted_by(pair, earlier)
+    + if pair_of(last) == pair and is_tempted(earlier, last) { [last] } else { [] }
+}
+
 // How one couple came together. `knowable_from` is none if they were found by pure luck.
 pub data Courtship { key pair: Pair, matched_on: Int, knowable_from: Int? }
 
 pub fn courtships(notes: [Note]) -> List<Courtship> {
+  // There's one for each match, in order, and its wait starts at the first note that names the
+  // pair.
+  spec matches = notes.filter(note => note.turn.is_match())
+  claim result.size == matches.size
+  claim every at, courtship in result {
+    courtship.pair == pair_of(matches[at].turn)
+      and courtship.matched_on == matches[at].turn.first.turn
+      and is_first_knowable(courtship.knowable_from, courtship.pair, notes)
+  }
+
   notes.filter(note => note.turn.is_match()).map(made => {
     pair = pair_of(made.turn)
     knowable: read Note? = notes.first_where(note => note.knowable.has(pair))
@@ -80,4 +118,21 @@ pub fn courtships(notes: [Note]) -> List<Courtship> {
   })
 }
 
-pub fn pair_of(turn: Turn) -> Pair { Pair.of(turn.first.guest, turn.second.guest) }
+spec fn is_first_knowable(turn: Int?, pair: Pair, notes: [Note]) -> Bool {
+  if turn is none {
+    return every note in notes { not note.knowable.has(pair) }
+  }
+
+  any at, note in notes {
+    note.turn.first.turn == turn
+      and note.knowable.has(pair)
+      and every before in notes[..at] { not before.knowable.has(pair) }
+  }
+}
+
+pub fn pair_of(turn: Turn) -> Pair {
+  claim result.one <= result.other
+  claim every guest: Guest { result.has(guest) == turn.involves(guest) }
+
+  Pair.of(turn.first.guest, turn.second.guest)
+}

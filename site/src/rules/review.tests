@@ -1,4 +1,5 @@
-import ./helpers { muddled_picks, sample_turns }
+import ./helpers { muddled_picks, played_out, sample_turns }
+import ./party { Party }
 
 fn muddled_notes() -> List<Note> { write_notes(sample_turns(muddled_picks), 8) }
 
@@ -17,6 +18,11 @@ test "a near match counts as a temptation only after the first look, in either o
   expect found.map(it => it.turns.map(turn => turn.first.turn)) == [[4, 5], [3]]
 }
 
+test "of two near matches that tempted as often, the one that did so first is listed first" {
+  found = temptations(sample_turns([(0, 2), (1, 3), (1, 3), (0, 2)]))
+  expect found.map(it => it.pair) == [Pair.of(1, 3), Pair.of(0, 2)]
+}
+
 test "a repeated miss that isn't near is no temptation" {
   expect temptations(sample_turns([(0, 4), (0, 4), (4, 0)])) == []
 }
@@ -28,4 +34,24 @@ test "a courtship runs from when the match became knowable until it was made" {
     Courtship { pair: Pair.of(2, 3), matched_on: 8, knowable_from: 3 },
     Courtship { pair: Pair.of(6, 7), matched_on: 9, knowable_from: 8 },
   ]
+}
+
+test "in any evening, each couple has one lane, and its wait is unbroken" (
+  party: Party,
+  seed: Int,
+  picks: [u8],
+) {
+  notes = write_notes(played_out(party, seed, picks).turns, party.guest_count())
+  found = courtships(notes)
+  for guest in 0..party.guest_count() { expect found.count(it => it.pair.has(guest)) == 1 }
+  for courtship in found {
+    from = courtship.knowable_from else courtship.matched_on + 1
+    for at, note in notes {
+      expect note.knowable.has(courtship.pair) == (from <= at + 1 <= courtship.matched_on)
+    }
+
+    // The chart says "found by luck" of a couple with no wait.
+    verdict = notes[courtship.matched_on - 1].verdict
+    expect courtship.knowable_from is not none or verdict == :first_try
+  }
 }
