@@ -31,6 +31,9 @@ pub fn play(tab: BrowserTab, picks: [(Str, Str)]) {
 
 pub fn headline(tab: BrowserTab) -> Text { tab.texts(css(".headline")).join("") }
 
+// The guests who aren't dancing, in the order of their chairs.
+pub fn seating(tab: BrowserTab) -> Text { tab.texts(css(".place-card")).join(" ") }
+
 pub const perfect_tea: [(Str, Str)] = [
   ("Elsa", "Ada"), ("Quinn", "Elsa"), ("Otto", "Ada"), ("Lola", "Hugo"), ("Femi", "Parisa"),
 ]

@@ -1,5 +1,5 @@
 import test_tabs { BrowserTab, css, wait }
-import ../helpers { across, headline, introduce, open_tea, play }
+import ../helpers { across, headline, introduce, open_tea, play, seating }
 
 with test_tabs
 
@@ -10,8 +10,6 @@ fn open_before_swap() -> BrowserTab {
   introduce(tab, "Elsa", "Otto")
   tab
 }
-
-fn seating(tab: BrowserTab) -> Text { tab.texts(css(".place-card")).join(" ") }
 
 const first_seating = "Elsa Otto Quinn Ada Lola Parisa Hugo Femi"
 const second_seating = "Parisa Otto Quinn Ada Lola Elsa Hugo Femi"

@@ -22,7 +22,8 @@ const walking_time = 2s
 const longest_frame_ms = 100
 
 pub helper visit(party: Party, seed: Int) {
-  var steps = saved.diary.steps(party, seed)
+  live saved_steps = saved.diary.steps(party, seed)
+  var steps = @saved_steps
   pub var evening = Evening.after(party, seed, @steps)
   pub var is_paused = false
   pub live people = cast(party.guest_count(), seed)
@@ -55,6 +56,17 @@ pub helper visit(party: Party, seed: Int) {
         advance(if @evening.phase is :swapping(_) { :sit_down } else { :move_on })
       }
     }
+  }
+
+  // Every tab at this party shows the same evening. One that stayed behind would have its guests in
+  // chairs that the player has since watched them leave.
+  task follow_other_tabs {
+    restart on @saved_steps
+
+    if @saved_steps.size <= @steps.size { return }
+    @steps = @saved_steps
+    @evening = Evening.after(party, seed, @steps)
+    @watched = 0s
   }
 
   pub fn set_paused(is_on: Bool) { @is_paused = is_on }

@@ -1,6 +1,6 @@
 import test_tabs { css, open_tab, wait }
 import ../helpers {
-  across, headline, introduce, muddled_tea, open_review, open_tea, play, tea_address,
+  across, headline, introduce, muddled_tea, open_review, open_tea, play, seating, tea_address,
 }
 
 with test_tabs
@@ -57,6 +57,55 @@ test "two tabs at different parties both keep their place" {
     tab.reload()
     expect tab.is_visible("1 turn")
   }
+}
+
+const seating_after_eight = "Parisa Elsa Quinn Ada Otto Femi"
+
+test "a tab that was left behind at the same party catches up, and undoes nothing" {
+  behind = open_tea()
+  introduce(behind, "Elsa", "Ada")
+  behind.hide()
+  tab = open_tea()
+  wait(8s)
+  play(tab, muddled_tea[1..8])
+
+  // Its bubbles were still showing, so it would take a step of its own with no click at all.
+  behind.show()
+  wait(8s)
+  tab.reload()
+  for window in [tab, behind] {
+    expect window.is_visible("8 turns") and seating(window) == seating_after_eight
+  }
+}
+
+test "two windows at the same party play one evening between them" {
+  windows = [open_tea(), open_tea()]
+  for at, (first, second) in muddled_tea[..8] {
+    windows[at % 2].click(first)
+    wait(100ms)
+    windows[1 - at % 2].click(second)
+    wait(8s)
+  }
+
+  for window in windows {
+    expect window.is_visible("8 turns") and seating(window) == seating_after_eight
+  }
+}
+
+test "a tab that hasn't heard of the later turns doesn't save over them" {
+  tab = open_tea()
+  play(tab, muddled_tea[..1])
+  earlier = tab.stored(:local, "diary")
+  play(tab, muddled_tea[1..8])
+  later = tab.stored(:local, "diary")
+  tab.store(:local, "diary", earlier)
+  tab.reload()
+  tab.store(:local, "diary", later, is_heard: false)
+  expect tab.is_visible("1 turn")
+
+  tab.click("Otto")
+  expect tab.is_visible("8 turns") and seating(tab) == seating_after_eight
+  expect tab.stored(:local, "diary") == later
 }
 
 test "a damaged diary starts the evening afresh" {

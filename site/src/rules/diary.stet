@@ -20,7 +20,15 @@ pub Diary is Json
 pub fn Diary.new() -> Diary { Diary {} }
 
 pub fn Diary.write(edit self, take entry: Entry) {
+  // A tab that has fallen behind can't take back the steps that another has saved.
+  claim if entry.steps.size < (old self).steps(entry.party, entry.seed).size {
+    identical(self, old self)
+  } else {
+    @steps(entry.party, entry.seed) == entry.steps
+  }
+
   party = entry.party
+  if entry.steps.size < @steps(party, entry.seed).size { return }
   if entry.score is some(score) and @is_beaten_by(party, score) {
     @bests.retain(best => best.party != party)
     @bests.push(Best { party, score })
