@@ -3,9 +3,13 @@ import widgets/toasts
 import ./home/invitations { Home }
 import ./occasions { title }
 import ./play/garden { Garden }
+import ./play/pace { step_due }
 import ./play/visiting
 import ./review/screen { Review }
 import ./rules/party { Party }
+
+// No click or key can end a walk. Only the clock does, once its time is up.
+claim before visiting.visit.advance(step) { step != :sit_down or step_due returned :sit_down }
 
 view Page(party: Party? = none, seed: Int? = none, edit review: Bool = false) at "/" {
   if party is some(chosen) and seed is some(number) {

@@ -44,6 +44,76 @@ test "hurrying can't skip a swap, or start a chat during one" {
   }
 }
 
+type Distraction = pick | press_key | open_help | hide_tab | reload | turn_phone
+
+fn distract(tab: BrowserTab, distraction: Distraction) {
+  match distraction {
+    :pick => tab.click("Hugo")
+    :press_key => tab.press_in("Hugo", "e")
+    :open_help => {
+      tab.click("Help and settings")
+      wait(5s)
+      tab.press("escape")
+    }
+    :hide_tab => {
+      tab.hide()
+      wait(5s)
+      tab.show()
+    }
+    :reload => tab.reload()
+    :turn_phone => tab.resize(390, 800)
+  }
+}
+
+// One distraction comes every 400 ms, and the time that the two are in view is added up.
+fn expect_whole_swap_despite(distractions: [Distraction]) {
+  tab = open_before_swap()
+  wait(1s)
+  tab.click("Hugo")
+
+  var watched = 0s
+  for tick in 0..60 {
+    if seating(tab) != first_seating { break }
+    if tick % 4 == 0 and distractions.get(tick / 4) is some(distraction) {
+      distract(tab, distraction)
+      if distraction == :reload { watched = 0s }
+
+      // A tab draws a frame as it comes back, which counts as much as any other here.
+      if distraction == :hide_tab { watched += 100ms }
+    }
+
+    expect tab.texts(css(".walking .place-card")) == ["Elsa", "Parisa"]
+    expect tab.count(css(".bubble")) == 0
+    wait(100ms)
+    watched += 100ms
+  }
+
+  expect seating(tab) == second_seating and watched >= 2900ms
+}
+
+test "no distraction shortens a swap, however often it comes" {
+  set_time_limit(120s)
+  distraction = Distraction.all[each(0..Distraction.all.size)]
+  expect_whole_swap_despite(List.filled(6, distraction))
+}
+
+test "a mix of distractions doesn't shorten a swap" {
+  set_time_limit(120s)
+  expect_whole_swap_despite(each(Distraction.all, Distraction.all.reversed()))
+}
+
+test "turning a phone moves the tables, and everyone keeps their chair" {
+  tab = open_before_swap()
+  wait(8s)
+  expect across(tab, "Elsa") > across(tab, "Otto")
+  tab.resize(390, 800)
+  expect seating(tab) == second_seating
+
+  // The second table is now below the first, and Elsa and Otto are each second from the left.
+  expect across(tab, "Elsa") == across(tab, "Otto")
+  expect tab.attribute("Elsa", "aria-description") == "At table 2"
+}
+
 test "a swap waits while the tab is hidden" {
   tab = open_before_swap()
   wait(5500ms)

@@ -6,20 +6,11 @@ import ../rules/party { Guest, Party }
 import ../rules/review { tally, write_notes }
 import ../saved
 import ./chimes
+import ./pace { frame_time, standing_time, step_due, walking_time }
 import ./tunes { tune }
-
-const miss_shows_for = 4s
-const match_shows_for = 1800ms
 
 // An introduction can't be cut shorter than this, so a double click doesn't hide it unseen.
 const shortest_look = 500ms
-
-// Guests who swap stand for a moment, to catch the eye, before they set off.
-const standing_time = 900ms
-const walking_time = 2s
-
-// A longer gap between frames means that the page was hidden or stalled, so it isn't counted.
-const longest_frame_ms = 100
 
 pub helper visit(party: Party, seed: Int) {
   live saved_steps = saved.diary.steps(party, seed)
@@ -31,13 +22,7 @@ pub helper visit(party: Party, seed: Int) {
   // How long the present phase has been in view.
   var watched = 0s
 
-  // How long the present phase lasts, or none if it waits for the player.
-  live duration: Duration? = match @evening.phase {
-    :introduced(turn) if turn.is_match() => match_shows_for
-    :introduced(_) if not saved.settings.is_unhurried => miss_shows_for
-    :swapping(_) => standing_time + walking_time
-    else => none
-  }
+  live duration = pace.duration(@evening.phase, saved.settings.is_unhurried)
 
   // These two run between 0 and 1.
   pub live time_left = @duration.map(whole => 1.0 - share(@watched, whole))
@@ -50,10 +35,10 @@ pub helper visit(party: Party, seed: Int) {
     var last_frame = await Window.next_frame()
     loop {
       now = await Window.next_frame()
-      @watched += Duration.from_ms((now - last_frame).round().to_int_clamped(0, longest_frame_ms))
+      @watched += frame_time(now - last_frame)
       last_frame = now
-      if @duration is some(whole) and @watched >= whole {
-        advance(if @evening.phase is :swapping(_) { :sit_down } else { :move_on })
+      if step_due(@evening.phase, @watched, saved.settings.is_unhurried) is some(step) {
+        advance(step)
       }
     }
   }

@@ -1,0 +1,47 @@
+// How long each phase stays in view, and which step the clock takes when its time is up.
+import ../rules/evening { Phase, Step }
+
+const miss_shows_for = 4s
+const match_shows_for = 1800ms
+
+// Guests who swap stand for a moment, to catch the eye, before they set off.
+pub const standing_time = 900ms
+pub const walking_time = 2s
+
+// A longer gap between frames means that the page was hidden or stalled, so it's cut to this.
+const longest_frame_ms = 100
+
+// How long a phase lasts, or none if it waits for the player.
+pub fn duration(phase: Phase, is_unhurried: Bool) -> Duration? {
+  match phase {
+    :introduced(turn) if turn.is_match() => match_shows_for
+    :introduced(_) if not is_unhurried => miss_shows_for
+    :swapping(_) => standing_time + walking_time
+    else => none
+  }
+}
+
+// `watched` is how long the phase has been in view.
+pub fn step_due(phase: Phase, watched: Duration, is_unhurried: Bool) -> Step? {
+  // The two sit down once they've stood and then walked all the way, whatever the settings.
+  claim (result == :sit_down) == (phase is :swapping(_) and watched >= 2900ms)
+
+  // A miss shows for four seconds, or for good if the player is unhurried.
+  claim if phase is :introduced(turn) and not turn.is_match() {
+    (result == :move_on) == (watched >= 4s and not is_unhurried)
+  }
+
+  // The clock never picks a guest.
+  claim result is none or result == :move_on or result == :sit_down
+
+  if watched < try duration(phase, is_unhurried) { return none }
+  if phase is :swapping(_) { :sit_down } else { :move_on }
+}
+
+// How much of the gap between two frames counts as having been watched.
+pub fn frame_time(gap_ms: F64) -> Duration {
+  // However long the page was away, it can't make a walk jump.
+  claim 0s <= result <= 100ms
+
+  Duration.from_ms(gap_ms.round().to_int_clamped(0, longest_frame_ms))
+}
