@@ -21,10 +21,21 @@ pub fn Diary.new() -> Diary { Diary {} }
 
 pub fn Diary.write(edit self, take entry: Entry) {
   // A tab that has fallen behind can't take back the steps that another has saved.
-  claim if entry.steps.size < (old self).steps(entry.party, entry.seed).size {
+  spec is_behind = old (entry.steps.size < @steps(entry.party, entry.seed).size)
+  claim if is_behind {
     identical(self, old self)
   } else {
     @steps(entry.party, entry.seed) == entry.steps
+  }
+
+  // It's the oldest evening that makes way, and only for a thirteenth.
+  spec others = old @entries.filter(other => other.party != entry.party or other.seed != entry.seed)
+  claim is_behind or @entries == [entry] + others[..min(others.size, 11)]
+
+  // A best score gives way only to a better one at the same party.
+  claim is_behind or @best(entry.party) == better((old self).best(entry.party), entry.score)
+  claim every other: Party {
+    other == entry.party or @best(other) == (old self).best(other)
   }
 
   party = entry.party
@@ -37,6 +48,15 @@ pub fn Diary.write(edit self, take entry: Entry) {
   @entries.retain(other => other.party != party or other.seed != entry.seed)
   @entries.insert(0, entry)
   @entries.truncate(evenings_kept)
+}
+
+spec fn better(best: Score?, score: Score?) -> Score? {
+  (some(was), some(now)) = (best, score) else return best else score
+  if now.forgotten != was.forgotten {
+    return if now.forgotten < was.forgotten { now } else { was }
+  }
+
+  if now.turns < was.turns { now } else { was }
 }
 
 // Less forgetting comes first, since the number of turns is partly luck.
