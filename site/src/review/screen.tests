@@ -1,5 +1,5 @@
 import test_tabs { css }
-import ../helpers { muddled_tea, open_review, perfect_tea }
+import ../helpers { muddled_tea, open_muted, open_review, perfect_tea, play }
 
 with test_tabs
 
@@ -29,4 +29,25 @@ test "an evening with only bad luck has nothing held against it" {
   expect tab.texts(css("dd")) == ["4", "1", "0"]
   expect tab.is_visible("“You didn't forget a thing. You'll make a fine aunt.”")
   expect tab.is_visible("None. You never went back to a guest who was only half right.")
+}
+
+test "the wedding's review reasons about all eighteen guests" {
+  set_time_limit(120s)
+  tab = open_muted("/?party=wedding&seed=1")
+  play(tab, [
+    ("Elsa", "Otto"),   // Bad luck.
+    ("Iris", "Quinn"),  // Forgets Elsa.
+    ("Iris", "Elsa"),   // Remembered. The next seven are lucky.
+    ("Otto", "Dev"), ("Quinn", "Bruno"), ("Ada", "Parisa"), ("Lola", "Greta"),
+    ("Hugo", "Jun"), ("Femi", "Rosa"), ("Milo", "Cleo"),
+    ("Nia", "Kofi"),  // The only two left.
+  ])
+
+  tab.click("Hear from Aunt Zora")
+  expect tab.texts(css("dd")) == ["9", "1", "1"]
+  expect tab.texts(css(".stripe:has(.bobble)")) == ["2", "3", "11"]
+  expect tab.texts(css(".knowable li")) == ["Knowable: Elsa and Iris"]
+  expect tab.count(css(".unheard")) == 15 and tab.count(css(".couple")) == 9
+  tab.click("Turn 11: Worked out")
+  expect tab.texts(css(".knowable li")) == ["Knowable: Nia and Kofi"]
 }

@@ -77,6 +77,38 @@ test "the flashback seats the guests where they were on that turn" {
   expect across(tab, "Elsa") != elsas_chair
 }
 
+const at_first = "Elsa Otto Quinn Ada Lola Parisa Hugo Femi"
+const after_four = "Parisa Otto Quinn Ada Lola Elsa Hugo Femi"
+
+// The place cards of those who aren't dancing, from left to right.
+fn recalled_seating(tab: BrowserTab) -> Text {
+  tab.texts(css(".recalled .seated .place-card")).sorted_by(name => across(tab, name)).join(" ")
+}
+
+test "every turn's flashback has that turn's seating, strangers and knowable matches" {
+  tab = open_review(muddled_tea)
+  expected = [
+    (at_first, "Otto Quinn Ada Lola Parisa Hugo Femi", ""),
+    (at_first, "Otto Quinn Parisa Hugo Femi", ""),
+    (at_first, "Parisa Hugo Femi", "Elsa and Quinn, Otto and Ada"),
+    (at_first, "Hugo Femi", "Elsa and Quinn, Otto and Ada"),
+    (after_four, "Hugo Femi", "Elsa and Quinn, Otto and Ada"),
+    (after_four, "Hugo Femi", "Elsa and Quinn, Otto and Ada"),
+    (after_four, "Hugo Femi", "Elsa and Quinn, Otto and Ada"),
+    (after_four, "Hugo Femi", "Elsa and Quinn, Otto and Ada"),
+    ("Parisa Elsa Quinn Ada Otto Femi", "Femi", "Elsa and Quinn, Otto and Ada, Parisa and Femi"),
+    ("Elsa Quinn Ada Otto", "", "Elsa and Quinn, Otto and Ada"),
+    ("Ada Otto", "", "Otto and Ada"),
+  ]
+
+  for at, (seating, strangers, knowable) in expected {
+    show_turn(tab, at + 1)
+    expect recalled_seating(tab) == seating
+    expect tab.texts(css(".recalled:has(.unheard) .place-card")).join(" ") == strangers
+    expect tab.texts(css(".knowable li")).join(", ").replace("Knowable: ", "") == knowable
+  }
+}
+
 test "a thread joins a knowable couple at the chairs that they've moved to" {
   tab = open_review(muddled_tea)
   show_turn(tab, 11)

@@ -1,3 +1,5 @@
+import ./helpers { played_out }
+
 fn partner_of(evening: Evening, guest: Guest) -> Guest {
   cards = evening.guests.cards
   cards.find_where(card => card.answers(cards[guest])) else panic("no partner")
@@ -98,4 +100,29 @@ fn settle(edit evening: Evening) {
     expect evening.is_single(swap.one) and evening.is_single(swap.other)
     expect evening.advance(:sit_down)
   }
+}
+
+// A link has only the seed, and the diary only the steps. If the deal or the swaps changed, a saved
+// evening would be reviewed by cards and chairs that the player never saw. These values were
+// recorded from the game, and the page tests pin the tea.
+test "a seed deals the same guests, and makes the same swaps, as it always has" {
+  supper = played_out(:supper, 1, [])
+  expect spelled_cards(supper) == """
+    stars/tea music/kittens tea/painting kittens/painting music/stars tea/stars
+    stars/kittens kittens/stars stars/music painting/tea painting/kittens kittens/music
+    """
+  expect supper.chairs == [0, 11, 6, 3, 10, 5, 4, 7, 8, 9, 2, 1]
+
+  wedding = played_out(:wedding, 1, [])
+  expect spelled_cards(wedding) == """
+    stars/tea painting/flowers tea/painting flowers/sailing sailing/music sailing/flowers
+    kittens/sailing music/kittens sailing/kittens tea/stars kittens/music stars/music
+    music/stars music/tea painting/tea tea/music flowers/painting music/sailing
+    """
+  expect wedding.chairs == [0, 1, 2, 12, 6, 9, 3, 14, 8, 10, 16, 7, 17, 11, 5, 4, 13, 15]
+}
+
+fn spelled_cards(evening: Evening) -> Text {
+  words = evening.guests.cards.map(card => "{card.offer.name}/{card.wish.name}")
+  List.filled_by(words.size / 6, row => words[row * 6..row * 6 + 6].join(" ")).join("\n")
 }
