@@ -69,12 +69,7 @@ fn possible_couples(things: [Thing], edit rng: Rng) -> List<Card> {
     invariant links_all(others, things[..at])
 
     ring.push(Card { offer, wish: things[(at + 1) % things.size] })
-    for done, wish in things[..at] {
-      invariant links_all(others, things[..at])
-      invariant every tried in things[..done] { others.has(Card { offer, wish: tried }) }
-
-      others.push(Card { offer, wish })
-    }
+    for wish in things[..at] { others.push(Card { offer, wish }) }
   }
 
   rng.shuffle(edit others)

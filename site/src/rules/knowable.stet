@@ -33,6 +33,7 @@ pub fn knowable_matches(earlier: [Turn], first: Chat, guest_count: Size) -> List
     .filled_by(guest_count, guest => guest)
     .filter(guest => not is_paired(earlier, guest) and not pairs.any(pair => pair.has(guest)))
 
+  // The leftovers are the guests who are unaccounted for, in order, so they spell the last pair.
   prove every one in 0..guest_count {
     every other in 0..guest_count {
       were_heard_to_fit(one, other, earlier, first)
@@ -125,13 +126,7 @@ fn heard_matches(cards: [Card?]) -> List<Pair> {
 
   var pairs = List<Pair>()
   for other in 0..cards.size {
-    invariant pairs.all_distinct(pair => pair)
-    invariant every pair: Pair {
-      pairs.has(pair) == (fits_in(cards, pair) and pair.other < other)
-    }
-
     for one in 0..other {
-      invariant pairs.all_distinct(pair => pair)
       invariant every pair: Pair {
         pairs.has(pair)
           == (fits_in(cards, pair)
