@@ -23,7 +23,8 @@ The review has a stripe for each turn, which replays the garden with all that yo
 then. It also lists the near matches that tempted you, and charts how long each couple waited.
 
 The address names the party, so a friend who opens it meets the same guests. The browser keeps your
-last twelve evenings, and your best at each party, which is the one with the least forgetting.
+last twelve evenings, and your best at each party, which is the one with the least forgetting. Two
+tabs at the same address play the same evening.
 
 ## How the aunt judges
 
@@ -41,40 +42,67 @@ The brief leaves these open, so they were decided here.
 ## The rules, and how they're checked
 
 **Every guest has exactly one partner.**
-- Proved: in any deal, exactly one other guest's offer and wish both fit each guest's. Nobody's
-  offer or wish ever changes, and each chat that's recorded has the guest's true ones.
-- Only tested: a deal fills every chair, everyone has near matches, and any evening can be finished.
+- Proved: a deal fills every chair, and exactly one other guest's offer and wish both fit each
+  guest's. Nobody's offer or wish ever changes. Any guest who isn't dancing can be picked when it's
+  time to pick, and nobody who is. The evening ends when the last couple goes to dance.
+- Only tested: everyone has near matches, any evening can be finished, and a seed goes on giving the
+  same guests and swaps.
 
 **The aunt uses only what the player has been shown, and never calls an unlucky first look
 forgetting.** Her code is given the record of turns, and never the guest list.
-- Proved: the record grows only by the two chats of an introduction. Each turn's verdict follows the
-  rule above, from that turn and earlier ones alone. She says "forgetting" only of a miss that an
-  earlier chat could have prevented, and the chat that she cites is one that took place. Her three
-  figures count each turn once. The cards that she reasons from had all been shown, and among
-  those she finds every pair that fits, and no other.
-- Only tested: the whole list of knowable matches, with those found by elimination, which is compared
-  with a search of every possible pairing. So are the list of temptations, the waiting chart, her
-  own number of turns and her words.
+- Proved of the record: it grows only by the two chats of an introduction, and the seating at that
+  moment. Each chat has the guest's true offer and wish, the chair that they had, and its turn.
+- Proved of each turn's note: its verdict, its knowable matches and whether it was a temptation all
+  follow the rules above, from that turn and earlier ones alone. The chat that she cites took place.
+- Proved never to happen: she blames a turn on which the second guest and the right partner were
+  both strangers; she calls a miss bad luck when the first guest's match was knowable; or she calls
+  two guests knowable who aren't a couple in every deal that agrees with what had been shown.
+- Proved of the summing up: her three figures count each turn once, and a stripe is given the wool
+  of its figure. Each near match that tempted is listed once, with just those turns, the most
+  tempting first. Each match's wait starts on the first turn when it was knowable. The cards that
+  the replay is given are those of the single guests who had been heard, and no others.
+- Only tested: no other match could have been deduced, which is compared with a search of every
+  pairing of eight guests. Her own number of turns is compared with a model that plays them out.
+  Examples check her words, that she cites the latest chat, and the order of equal temptations.
 
 **Guests change places only in full view.**
-- Proved: the seating changes only at the end of an announced swap, between two tables, and for just
-  those two guests. No chat can start during one, and no two guests share a chair.
-- Only tested: the two are drawn walking the whole way, with both faces in sight. The walk can't be
-  skipped, waits while the tab is hidden or the help is open, and starts again after a reload.
-- Turning a phone on its side rearranges the tables to fit, and everyone keeps their chair.
+- Proved: the seating changes only at the end of an announced swap, for just those two guests, who
+  are at different tables and aren't dancing. No chat can start during one, and no two guests share
+  a chair. A swap is announced whenever one is due, unless one couple is left or all the singles
+  share a table.
+- Proved of the timing: a walk's time is up after 2.9 seconds of watching, and one frame counts for
+  a tenth of a second at most. The page's `advance`, which takes each step of play, is told to end
+  a walk only after the clock has said so. That last proof assumes Stet's experimental model of a
+  page, and wouldn't notice code that went around `advance`.
+- Only tested: the clock is given the time that was really watched, so the walk waits while the tab
+  is hidden or the help is open, and starts again after a reload. The two are drawn walking the
+  whole way, with both faces in sight.
+- Two things move guests at once, and are tested too. Turning a phone on its side rearranges the
+  tables to fit, and everyone keeps their chair. A second tab at the same party catches up with the
+  swaps that were walked in the first.
 
-Nothing that's drawn or saved is proved. Page tests play whole evenings, and compare the captions,
-figures and drawings with answers worked out by hand. The tunes are tested as lists of notes, and
-nobody has listened to them.
+**The browser keeps your evenings.**
+- Proved: writing in the diary keeps the latest twelve, never replaces an evening with a shorter
+  one, and replaces a best score only with a better one at the same party.
+- Only tested: the score that's written, the browser's storage, and restoring an evening from it.
+  The browser has no lock, so if two tabs save within a few milliseconds, one step may be lost.
+
+The proofs stop at the screen. Nothing that's drawn is proved, and nor is it that the screens hand
+the rules the right turns, seating and number of guests. Page tests play whole evenings, and compare
+the captions, figures and drawings with answers worked out by hand, including the replay of every
+turn of a tea. The tunes are tested as lists of notes, and nobody has listened to them. No rule here
+rests on a check at run time, though indexes and sums are still guarded, since it isn't proved that
+the page never panics.
 
 ## The code
 
 | In site/src | What it has |
 |-|-|
-| rules/ | The deal, the evening, the aunt's reasoning and the diary, with every claim, and no vars or views |
+| rules/ | The deal, the evening, the aunt's reasoning and the diary, with their claims, and no vars or views |
+| rules/proofs/ | Lemmas that what the aunt says is true of the real guests |
 | art/ | The people and the pictures |
 | room/ | The garden and its floor plan, which all three screens draw |
-| home/, play/, review/ | The three screens |
+| home/, play/, review/ | The three screens. play/pace.stet has the timing |
 
 It uses Stet's look, icons, dialog, toasts, shortcuts and list keys. The ten pictures are drawn by
 hand and aren't icons, because a player has to tell them apart by color and shape at a glance. The
