@@ -108,6 +108,21 @@ test "a tab that hasn't heard of the later turns doesn't save over them" {
   expect tab.stored(:local, "diary") == later
 }
 
+test "a tab that's one pick behind doesn't save a miss over a match" {
+  tab = open_tea()
+  tab.click("Elsa")
+  earlier = tab.stored(:local, "diary")
+  tab.click("Quinn")
+  later = tab.stored(:local, "diary")
+  tab.store(:local, "diary", earlier)
+  tab.reload()
+  tab.store(:local, "diary", later, is_heard: false)
+
+  tab.click("Otto")
+  expect tab.stored(:local, "diary") == later
+  expect headline(tab) == "A match! Elsa and Quinn are off to dance."
+}
+
 test "a damaged diary starts the evening afresh" {
   tab = open_tea()
   play(tab, [("Elsa", "Quinn")])
