@@ -1,4 +1,4 @@
-import test_tabs { css, open_tab, wait }
+import test_tabs { BrowserTab, css, open_tab, wait }
 import ../helpers {
   across, headline, introduce, muddled_tea, open_review, open_tea, play, seating, tea_address,
 }
@@ -121,6 +121,28 @@ test "a tab that's one pick behind doesn't save a miss over a match" {
   tab.click("Otto")
   expect tab.stored(:local, "diary") == later
   expect headline(tab) == "A match! Elsa and Quinn are off to dance."
+}
+
+fn pick_in_turn(tab: BrowserTab, names: [Str]) {
+  for name in names {
+    tab.click(name)
+    wait(600ms)
+  }
+}
+
+// The other tab has a browser of its own here, so that the test can say when its save arrives.
+test "however far two tabs have gone their own ways, both show the evening that's saved" {
+  (tab, other) = (open_tea(), open_tab(tea_address, browser: "other"))
+  other.set_frame_rate(10)
+  other.click("Mute")
+  pick_in_turn(tab, ["Elsa", "Otto", "Hugo"][..each(0..=3)])
+  pick_in_turn(other, ["Lola", "Ada", "Femi"][..each(1..=3)])
+  theirs = other.stored(:local, "diary")
+
+  is_heard = each(true, false)
+  tab.store(:local, "diary", theirs, is_heard: is_heard)
+  if not is_heard { tab.click("Parisa") }
+  expect tab.stored(:local, "diary") == theirs and tab.screen() == other.screen()
 }
 
 test "a damaged diary starts the evening afresh" {

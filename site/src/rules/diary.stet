@@ -20,6 +20,9 @@ pub Diary is Json
 pub fn Diary.new() -> Diary { Diary {} }
 
 pub fn Diary.write(edit self, take entry: Entry) {
+  // No step that was saved is ever taken back or changed, whichever tab is writing.
+  claim @steps(entry.party, entry.seed).starts_with((old self).steps(entry.party, entry.seed))
+
   // A tab that has fallen behind can't take back the steps that another has saved.
   spec is_behind = old (entry.steps.size < @steps(entry.party, entry.seed).size)
   claim if is_behind {
