@@ -82,8 +82,8 @@ forgetting.** Her code is given the record of turns, and never the guest list.
   swaps that were walked in the first.
 
 **The browser keeps your evenings.**
-- Proved: writing in the diary keeps the latest twelve, never replaces an evening with a shorter
-  one, and replaces a best score only with a better one at the same party.
+- Proved: writing in the diary keeps the latest twelve, never changes or takes back a step of one
+  that it keeps, and replaces a best score only with a better one at the same party.
 - Only tested: the score that's written, the browser's storage, and restoring an evening from it.
   The browser has no lock, so if two tabs save within a few milliseconds, one step may be lost.
 

@@ -48,7 +48,7 @@ pub helper visit(party: Party, seed: Int) {
   task follow_other_tabs {
     restart on @saved_steps
 
-    if @saved_steps.size <= @steps.size { return }
+    if @steps.starts_with(@saved_steps) { return }
     @steps = @saved_steps
     @evening = Evening.after(party, seed, @steps)
     @watched = 0s

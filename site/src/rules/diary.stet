@@ -23,8 +23,8 @@ pub fn Diary.write(edit self, take entry: Entry) {
   // No step that was saved is ever taken back or changed, whichever tab is writing.
   claim @steps(entry.party, entry.seed).starts_with((old self).steps(entry.party, entry.seed))
 
-  // A tab that has fallen behind can't take back the steps that another has saved.
-  spec is_behind = old (entry.steps.size < @steps(entry.party, entry.seed).size)
+  // An evening is saved just when it carries on from the steps that are there.
+  spec is_behind = not old entry.steps.starts_with(@steps(entry.party, entry.seed))
   claim if is_behind {
     identical(self, old self)
   } else {
@@ -42,7 +42,7 @@ pub fn Diary.write(edit self, take entry: Entry) {
   }
 
   party = entry.party
-  if entry.steps.size < @steps(party, entry.seed).size { return }
+  if not entry.steps.starts_with(@steps(party, entry.seed)) { return }
   if entry.score is some(score) and @is_beaten_by(party, score) {
     @bests.retain(best => best.party != party)
     @bests.push(Best { party, score })
