@@ -1,4 +1,4 @@
-import test_tabs { css, open_tab, wait }
+import test_tabs { BrowserTab, css, open_tab, wait }
 import ./helpers { introduce, open_muted, open_review, perfect_tea, tea_address }
 
 with test_tabs
@@ -26,6 +26,22 @@ test "playing again starts a new evening with other guests" {
   tab.click("Play again")
   expect tab.is_visible("0 turns") and tab.count(css(".seated")) == 8
   expect not tab.address().ends_with(tea_address)
+}
+
+test "starting over is a new evening, even if the last one was opened in another tab" {
+  home = open_tab("/")
+  play_a_turn_in_another_tab(home, "Start with tea")
+  home.click("Start over at Afternoon tea")
+  expect home.is_visible("0 turns")
+}
+
+fn play_a_turn_in_another_tab(from: BrowserTab, link: Str) {
+  address = from.attribute(link, "href") else panic("no link")
+  tab = open_muted("/{address}")
+  expect tab.is_visible("0 turns")
+  names = tab.texts(css(".place-card"))
+  introduce(tab, names[0], names[1])
+  tab.close()
 }
 
 test "a friend's link is for the same party" {
