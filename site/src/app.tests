@@ -35,6 +35,19 @@ test "starting over is a new evening, even if the last one was opened in another
   expect home.is_visible("0 turns")
 }
 
+test "every link to a new evening leads to one, however often it's followed" {
+  (address, first_link, later_link) = each(
+    ("/", "Start with tea", "Start over at Afternoon tea"),
+    ("/", "Stay for supper", "Start over at Garden supper"),
+    ("/", "Brave the wedding", "Start over at The big wedding"),
+    ("{tea_address}&review=true", "Play again", "Play again"),
+  )
+
+  tab = open_review(perfect_tea)
+  tab.visit(address)
+  for link in [first_link, later_link, later_link] { play_a_turn_in_another_tab(tab, link) }
+}
+
 fn play_a_turn_in_another_tab(from: BrowserTab, link: Str) {
   address = from.attribute(link, "href") else panic("no link")
   tab = open_muted("/{address}")
