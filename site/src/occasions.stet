@@ -15,5 +15,3 @@ pub table aunt_at(party: Party) -> Person {
 }
 
 pub fn address(party: Party, seed: Int) -> Href { "?party={party.name}&seed={seed}" }
-
-pub fn fresh_seed() -> Int { Random.below(1_000_000) }

@@ -1,7 +1,8 @@
 // The first screen, with an invitation to each party.
 import ../art/figure { Portrait }
 import ../how_to_play { HowToPlay }
-import ../occasions { address, aunt_at, fresh_seed, title }
+import ../new_evening { new_evening }
+import ../occasions { address, aunt_at, title }
 import ../rules/diary { Score }
 import ../rules/party { Party }
 import ../saved
@@ -21,7 +22,7 @@ pub view Home() {
 }
 
 view Invitation(party: Party) {
-  var seed = fresh_seed()
+  live fresh = new_evening(party)
 
   <li class="at-{party.name}">
     <Portrait person={aunt_at(party)}/>
@@ -39,11 +40,11 @@ view Invitation(party: Party) {
         >
           "Carry on"
         </a>
-        <a class="button" href={address(party, @seed)} aria-label="Start over at {title(party)}">
+        <a class="button" href={@fresh.address} aria-label="Start over at {title(party)}">
           "Start over"
         </a>
       } else {
-        <a class="button primary" href={address(party, @seed)}>{welcome(party)}</a>
+        <a class="button primary" href={@fresh.address}>{welcome(party)}</a>
       }
     </div>
   </li>

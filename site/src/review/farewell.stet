@@ -2,14 +2,15 @@
 import browser
 import icons { Icon }
 import widgets/toasts
-import ../occasions { address, fresh_seed }
+import ../new_evening { new_evening }
+import ../occasions { address }
 import ../rules/party { Party }
 
 pub view Farewell(party: Party, seed: Int) {
-  var next_seed = fresh_seed()
+  live fresh = new_evening(party)
 
   <nav aria-label="What next">
-    <a class="button primary" href={address(party, @next_seed)}>"Play again"</a>
+    <a class="button primary" href={@fresh.address}>"Play again"</a>
     <a class="button" href="?">"All parties"</a>
     <button on.click={await copy_invitation(party, seed)}>
       <Icon name={icons.link}/>"Invite a friend"
