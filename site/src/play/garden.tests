@@ -89,6 +89,15 @@ test "picking a guest while the bubbles show starts the next turn" {
   expect tab.count(css(".bubble")) == 1 and bubble(tab, "Otto") == "stars, tea"
 }
 
+test "a dancer's initial doesn't take the pictures away" {
+  tab = open_tea()
+  play(tab, [("Elsa", "Quinn")])
+  introduce(tab, "Otto", "Lola")
+  wait(1s)
+  tab.press("e")
+  expect tab.count(css(".bubble")) == 2
+}
+
 test "the bubbles wait while the tab is hidden" {
   tab = open_tea()
   introduce(tab, "Elsa", "Otto")
