@@ -98,6 +98,26 @@ test "a dancer's initial doesn't take the pictures away" {
   expect tab.count(css(".bubble")) == 2
 }
 
+test "in any phase, a key that picks no single guest changes nothing" {
+  tab = open_tea()
+  play(tab, [("Elsa", "Quinn"), ("Otto", "Lola")])
+
+  // These end between turns, in a chat, on a miss, on a match, and on a miss before a swap.
+  picks: [Str] =
+    each([], ["Otto"], ["Otto", "Lola"], ["Otto", "Ada"], ["Otto", "Lola", "Otto", "Lola"])
+
+  for name in picks {
+    tab.click(name)
+    wait(700ms)
+  }
+
+  before = tab.screen()
+  for key in ["e", "q", "z", "enter", "space"] {
+    tab.press_in("Elsa", key)
+    expect tab.screen() == before
+  }
+}
+
 test "the bubbles wait while the tab is hidden" {
   tab = open_tea()
   introduce(tab, "Elsa", "Otto")
