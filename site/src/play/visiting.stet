@@ -58,6 +58,7 @@ pub helper visit(party: Party, seed: Int) {
 
   // A pick during an introduction ends it, and starts the next turn unless a swap comes first.
   pub fn pick(guest: Guest) {
+    if not @evening.is_single(guest) { return }
     if @watched >= shortest_look { advance(:move_on) }
     advance(:chat(guest))
   }
