@@ -1,5 +1,5 @@
 import test_tabs { BrowserTab, css, open_tab, wait }
-import ./helpers { introduce, open_muted, open_review, perfect_tea, tea_address }
+import ./helpers { introduce, open_muted, open_review, open_tea, perfect_tea, play, tea_address }
 
 with test_tabs
 
@@ -78,6 +78,15 @@ test "on a small phone, every guest and the whole caption are on the screen at o
     expect tab.bounding_box(css("footer [role=status]")).height <= caption.height
     expect tab.bounding_box("Elsa").width >= 44.0
   }
+}
+
+test "on a small phone that's on its side, the button to hear from the aunt is whole" {
+  set_time_limit(5m)
+  tab = open_tea()
+  play(tab, perfect_tea)
+  tab.resize(640, 360)
+  (button, caption) = (tab.bounding_box("Hear from Aunt Tilly"), tab.bounding_box(css("footer")))
+  expect button.y + button.height <= caption.y + caption.height
 }
 
 test "the review and the invitations fit a small phone" {
