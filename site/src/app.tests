@@ -1,4 +1,4 @@
-import test_tabs { BrowserTab, css, open_tab, wait }
+import test_tabs { BoundingBox, BrowserTab, css, open_tab, wait }
 import ./helpers { introduce, open_muted, open_review, open_tea, perfect_tea, play, tea_address }
 
 with test_tabs
@@ -87,6 +87,50 @@ test "on a small phone that's on its side, the button to hear from the aunt is w
   tab.resize(640, 360)
   (button, caption) = (tab.bounding_box("Hear from Aunt Tilly"), tab.bounding_box(css("footer")))
   expect button.y + button.height <= caption.y + caption.height
+}
+
+// Phones both ways up, with and without the browser's own bars, and then a tablet and a laptop.
+const window_sizes: [(Int, Int)] = [
+  (320, 568), (568, 320), (360, 640), (640, 360), (640, 280), (390, 844), (844, 300), (768, 1024),
+  (1280, 720),
+]
+
+test "in any window, no control, caption or picture of the garden is cut off or covered" {
+  set_time_limit(5m)
+  tab = open_muted("/?party=wedding&seed=1")
+  play(tab, List.filled(9, ("Otto", "Lola")))
+
+  // Lola sits just below the count of turns, and her near match with Femi has a long caption.
+  tab.click("Lola")
+  expect_whole_in_any_window(tab)
+  tab.click("Femi")
+  expect_whole_in_any_window(tab)
+
+  tab.visit(tea_address)
+  play(tab, perfect_tea)
+  expect_whole_in_any_window(tab)
+}
+
+fn expect_whole_in_any_window(tab: BrowserTab) {
+  wait(500ms)
+  for (width, height) in window_sizes {
+    tab.resize(width, height)
+    window = BoundingBox { x: 0.0, y: 0.0, width: F64(width), height: F64(height) }
+    (pills, caption) = (tab.bounding_boxes(css(".pill")), tab.bounding_box(css("footer")))
+    for box in pills + [caption] { expect is_within(box, window) }
+    for box in tab.bounding_boxes(css("footer :is(p, button)")) { expect is_within(box, caption) }
+    if tab.count(css(".picture")) == 0 { continue }
+    for picture in tab.bounding_boxes(css(".picture")) {
+      expect is_within(picture, window) and not pills.any(pill => pill.overlaps(picture))
+    }
+  }
+}
+
+fn is_within(box: BoundingBox, frame: BoundingBox) -> Bool {
+  frame.x <= box.x
+    and box.x + box.width <= frame.x + frame.width
+    and frame.y <= box.y
+    and box.y + box.height <= frame.y + frame.height
 }
 
 test "the review and the invitations fit a small phone" {
