@@ -54,10 +54,15 @@ footer {
   .detail { font-size: 0.85rem }
 }
 
+@media (max-width: 22rem) {
+  .progress { flex-direction: column; justify-content: center; gap: 0; line-height: 1.15 }
+}
+
 @media (max-height: 30rem) {
   header { position: absolute; inset: 0 0 auto; padding-top: 0.3rem }
   .garden { grid-template-rows: minmax(0, 1fr) auto }
-  footer { height: 3.25rem; margin-bottom: 0.3rem }
+  .progress { align-self: start; min-height: 1.75rem }
+  footer { flex-direction: row; height: 3.25rem; margin-bottom: 0.3rem }
   .headline { font-size: 1rem }
   .detail { font-size: 0.8rem }
 }
