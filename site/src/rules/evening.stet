@@ -227,8 +227,14 @@ fn Evening.pick_swap(edit self, singles: [Guest]) -> Swap? {
     }
   }
 
-  one = try @rng.choice(singles)
+  one = try any_of(singles, edit @rng)
   table = @party.table_of(@chairs[one])
   elsewhere = singles.filter(guest => @party.table_of(@chairs[guest]) != table)
-  Swap { one, other: try @rng.choice(elsewhere) }
+  Swap { one, other: try any_of(elsewhere, edit @rng) }
+}
+
+// A saved evening has to make the same swaps under a later release of Stet, which promises that of
+// `below` and not of `choice`.
+fn any_of(guests: [Guest], edit rng: Rng) -> Guest? {
+  if guests.is_empty() { none } else { guests[rng.below(guests.size)] }
 }
