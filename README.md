@@ -71,9 +71,8 @@ forgetting.** Her code is given the record of turns, and never the guest list.
   a chair. A swap is announced whenever one is due, unless one couple is left or all the singles
   share a table.
 - Proved of the timing: a walk's time is up after 2.9 seconds of watching, and one frame counts for
-  a tenth of a second at most. The page's `advance`, which takes each step of play, is told to end
-  a walk only after the clock has said so. That last proof assumes Stet's experimental model of a
-  page, and wouldn't notice code that went around `advance`.
+  a tenth of a second at most. Nothing in the page ends a walk before the clock has said so, apart
+  from restoring a saved evening. That last proof assumes Stet's experimental model of a page.
 - Only tested: the clock is given the time that was really watched, so the walk waits while the tab
   is hidden or the help is open, and starts again after a reload. The two are drawn walking the
   whole way, with both faces in sight.

@@ -6,10 +6,16 @@ import ./play/garden { Garden }
 import ./play/pace { step_due }
 import ./play/visiting
 import ./review/screen { Review }
+import ./rules/evening { Evening }
 import ./rules/party { Party }
 
 // No click or key can end a walk. Only the clock does, once its time is up.
 claim before visiting.visit.advance(step) { step != :sit_down or step_due returned :sit_down }
+
+// Nor can code that goes around the visit, unless it's restoring an evening from the beginning.
+claim before Evening.advance(_, step) {
+  step != :sit_down or step_due returned :sit_down or Evening.new returned _
+}
 
 view Page(party: Party? = none, seed: Int? = none, edit review: Bool = false) at "/" {
   if party is some(chosen) and seed is some(number) {
