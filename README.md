@@ -12,12 +12,29 @@ It's written in Stet, whose pages are experimental. It has been tried only in Ch
     stet prove          # proves the claims
     stet release        # writes the site to site/dist
 
+## Questions for the owner
+
+1. **May the tables be rearranged at once?** The brief says that guests change places only in full
+   view. When a phone is turned, or a window becomes taller than it's wide, the tables at the tea
+   and the wedding jump to a new layout. Everyone keeps their chair, but a player who remembers
+   places on the screen may slip, and the aunt calls that forgetting. Keeping one layout for the
+   whole evening would stop it, at the cost of much smaller guests after a turn of the phone.
+2. **Should the help pause every window?** It pauses only its own. If the same party is showing in a
+   second window, a swap goes on there, and the first window takes up the new seating with no walk.
+   The alternative is that only the window which was last used keeps time.
+3. **Should the invitations list every evening that's kept?** "Carry on" offers only the latest at
+   each party. After playing a friend's link to a tea, your own unfinished tea is still kept, but
+   only its address leads back to it.
+4. **May a bubble cover a name?** It hides the place card of the guest in the row behind, though not
+   their face, so a player who picks by initials may have to use Tab. Avoiding that needs more
+   space between the rows, and so smaller guests.
+
 ## Playing
 
 Choose a party of 8, 12 or 18 guests. Click a guest, or press their initial, and then pick a second.
 A match goes off to dance. After a miss the pictures stay for four seconds, or until your next
-pick, and a switch in the help takes that clock away. Every three or four turns, two guests change
-tables.
+pick, and a switch in the help takes that clock away. A pick in their first half second is ignored,
+so that a double click can't hide them. Every three or four turns, two guests change tables.
 
 The review has a stripe for each turn, which replays the garden with all that you'd been shown by
 then. It also lists the near matches that tempted you, and charts how long each couple waited.
@@ -83,15 +100,18 @@ forgetting.** Her code is given the record of turns, and never the guest list.
 **The browser keeps your evenings.**
 - Proved: writing in the diary keeps the latest twelve, never changes or takes back a step of one
   that it keeps, and replaces a best score only with a better one at the same party.
-- Only tested: the score that's written, the browser's storage, and restoring an evening from it.
-  The browser has no lock, so if two tabs save within a few milliseconds, one step may be lost.
+- Only tested: the score that's written, the browser's storage, restoring an evening from it, and
+  that a link to a new evening never leads to one that's kept. The browser has no lock, so if two
+  tabs save within a few milliseconds, one step may be lost. Both then show the evening that was
+  saved.
 
 The proofs stop at the screen. Nothing that's drawn is proved, and nor is it that the screens hand
 the rules the right turns, seating and number of guests. Page tests play whole evenings, and compare
 the captions, figures and drawings with answers worked out by hand, including the replay of every
-turn of a tea. The tunes are tested as lists of notes, and nobody has listened to them. No rule here
-rests on a check at run time, though indexes and sums are still guarded, since it isn't proved that
-the page never panics.
+turn of a tea. They also check that the garden fits windows from 320 pixels wide or 280 high.
+The tunes are tested as lists of notes, and nobody has listened to them. No rule here rests on
+a check at run time, though indexes and sums are still guarded, since it isn't proved that the page
+never panics.
 
 ## The code
 
