@@ -102,8 +102,8 @@ forgetting.** Her code is given the record of turns, and never the guest list.
   that it keeps, and replaces a best score only with a better one at the same party.
 - Only tested: the score that's written, the browser's storage, restoring an evening from it, and
   that a link to a new evening never leads to one that's kept. The browser has no lock, so if two
-  tabs save within a few milliseconds, one step may be lost. Both then show the evening that was
-  saved.
+  tabs save within a few milliseconds, one step may be lost. If they picked different guests, both
+  then show the pick that was saved.
 
 The proofs stop at the screen. Nothing that's drawn is proved, and nor is it that the screens hand
 the rules the right turns, seating and number of guests. Page tests play whole evenings, and compare

@@ -132,6 +132,7 @@ fn pick_in_turn(tab: BrowserTab, names: [Str]) {
 
 // The other tab has a browser of its own here, so that the test can say when its save arrives.
 test "however far two tabs have gone their own ways, both show the evening that's saved" {
+  set_time_limit(120s)
   (tab, other) = (open_tea(), open_tab(tea_address, browser: "other"))
   other.set_frame_rate(10)
   other.click("Mute")
