@@ -12,29 +12,26 @@ It's written in Stet, whose pages are experimental. It has been tried only in Ch
     stet prove          # proves the claims
     stet release        # writes the site to site/dist
 
-## Questions for the owner
-
-1. **May the tables be rearranged at once?** The brief says that guests change places only in full
-   view. When a phone is turned, or a window becomes taller than it's wide, the tables at the tea
-   and the wedding jump to a new layout. Everyone keeps their chair, but a player who remembers
-   places on the screen may slip, and the aunt calls that forgetting. Keeping one layout for the
-   whole evening would stop it, at the cost of much smaller guests after a turn of the phone.
-2. **Should the help pause every window?** It pauses only its own. If the same party is showing in a
-   second window, a swap goes on there, and the first window takes up the new seating with no walk.
-   The alternative is that only the window which was last used keeps time.
-3. **Should the invitations list every evening that's kept?** "Carry on" offers only the latest at
-   each party. After playing a friend's link to a tea, your own unfinished tea is still kept, but
-   only its address leads back to it.
-4. **May a bubble cover a name?** It hides the place card of the guest in the row behind, though not
-   their face, so a player who picks by initials may have to use Tab. Avoiding that needs more
-   space between the rows, and so smaller guests.
-
 ## Playing
 
 Choose a party of 8, 12 or 18 guests. Click a guest, or press their initial, and then pick a second.
 A match goes off to dance. After a miss the pictures stay for four seconds, or until your next
 pick, and a switch in the help takes that clock away. A pick in their first half second is ignored,
-so that a double click can't hide them. Every three or four turns, two guests change tables.
+so that a double click can't hide them. A bubble may cover the name of the guest behind it.
+
+Every three or four turns, two guests change tables. Their walk waits while the tab is hidden or the
+help is open. The help pauses only its own window, and a walk that's shown in any window of the
+party counts as seen.
+
+The tables have one arrangement for a tall window, and another for a wide one. If the window changes
+between an evening's first chat and its end, as when a phone is turned, the garden is rescaled at
+once, and the tables then travel to their new places with their guests. That takes a second and a
+half, which is counted as a walk's time is, and they turn back if the window does. Meanwhile picks
+are ignored, the clock of an introduction or a swap waits, and pictures stay with their guests. The
+move is no turn. The supper's tables keep their rows and columns, so they need none.
+
+**An evening that's opened or reloaded starts in the arrangement that suits the window,** even if it
+was last seen in the other one.
 
 The review has a stripe for each turn, which replays the garden with all that you'd been shown by
 then. It also lists the near matches that tempted you, and charts how long each couple waited.
@@ -42,6 +39,13 @@ then. It also lists the near matches that tempted you, and charts how long each 
 The address names the party, so a friend who opens it meets the same guests. The browser keeps your
 last twelve evenings, and your best at each party, which is the one with the least forgetting. Two
 tabs at the same address play the same evening.
+
+"Your evenings", under the invitations, has a line for each one that's kept. An unfinished evening
+gives its turns and couples, and leads back into the garden. A finished one gives its turns and how
+often you forgot, and leads to its review. The evening with the latest step comes first, and opening
+one isn't a step. A step is a pick, or the end of an introduction or a swap, so an evening that you
+left in the middle of one does come first once you've watched it out. "Carry on" goes by the same
+order, and offers only the latest evening at each party.
 
 ## How the aunt judges
 
