@@ -62,6 +62,9 @@ pub fn open_review(picks: [(Str, Str)]) -> BrowserTab {
 // How far across the floor plan a guest is drawn.
 pub fn across(tab: BrowserTab, name: Str) -> F64 { style_number(tab, "[data-guest={name}]", "--x") }
 
+// And how far down it.
+pub fn down(tab: BrowserTab, name: Str) -> F64 { style_number(tab, "[data-guest={name}]", "--y") }
+
 pub fn style_number(tab: BrowserTab, selector: Str, property: Str) -> F64 {
   style = tab.attribute(css(selector), "style") else panic("no style")
   (_, rest) = style.cut_text("{property}:")
