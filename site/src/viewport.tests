@@ -1,5 +1,7 @@
 import test_tabs { BrowserTab, css, wait }
 import ./helpers { across, down, open_muted, play }
+import ./room/floor_plan { Point }
+import ./rules/party { Party }
 
 with test_tabs
 
@@ -14,4 +16,78 @@ test "turning a phone doesn't move Hugo to the first row in an instant" {
   play(tab, [("Elsa", "Otto")])
   tab.resize(667, 375)
   expect down(tab, "Hugo") > down(tab, "Elsa") and across(tab, "Hugo") == across(tab, "Elsa")
+}
+
+type Event = resize(Frame) | pick(u8) | watch | open_help | hide_tab
+type Events = List<Event> where it.size <= 8
+
+table Frame | width: Int | height: Int {
+  upright   | 375        | 667
+  sideways  | 667        | 375
+  square    | 500        | 500
+  narrow    | 499        | 500
+}
+
+test "in an evening in play, whatever the window does, no guest jumps to another row or column" (
+  party: Party,
+  events: Events,
+) {
+  set_time_limit(5m)
+  tab = open_upright(party.name)
+  names = tab.texts(css(".place-card"))
+  tab.click("Elsa")
+
+  for event in [Event.resize(:sideways)] + events {
+    before = places(tab)
+    match event {
+      :resize(frame) => tab.resize(frame.width, frame.height)
+      :pick(guest) => tab.press(names[Int(guest) % names.size].first_bytes(1).lower_ascii())
+      :watch => {}
+      :open_help => {
+        tab.click("Help and settings")
+        wait(5s)
+        tab.press("escape")
+      }
+      :hide_tab => {
+        tab.hide()
+        wait(5s)
+        expect places(tab) == before
+        tab.show()
+      }
+    }
+
+    if event != :hide_tab { expect_same_rows_and_columns(before, places(tab)) }
+    for _ in 0..4 { expect_small_steps_in_a_frame(tab) }
+  }
+}
+
+// Where each guest who isn't dancing is drawn.
+fn places(tab: BrowserTab) -> Map<Text, Point> {
+  var found = Map<Text, Point>()
+  for name in tab.texts(css(".place-card")) {
+    found[name] = Point { x: across(tab, name), y: down(tab, name) }
+  }
+
+  found
+}
+
+// The garden may have been rescaled, so this compares the guests with each other.
+fn expect_same_rows_and_columns(before: Map<Text, Point>, after: Map<Text, Point>) {
+  for name, was in before {
+    for other, other_was in before {
+      (now, other_now) = (after[name], after[other])
+      expect (was.x < other_was.x) == (now.x < other_now.x)
+      expect (was.y < other_was.y) == (now.y < other_now.y)
+    }
+  }
+}
+
+// In a tenth of a second, nobody goes as far as the next chair, or a third of the way to the next
+// row.
+fn expect_small_steps_in_a_frame(tab: BrowserTab) {
+  before = places(tab)
+  wait(100ms)
+  for name, now in places(tab) {
+    expect (now.x - before[name].x).abs() < 98.0 and (now.y - before[name].y).abs() < 76.0
+  }
 }
