@@ -7,7 +7,7 @@ import ../room/knitting { KnittingAunt }
 import ../room/room { GuestFigure, Room, Spot }
 import ../rules/cards { Card }
 
-const plan = FloorPlan { party: :tea, shape: :wide }
+const plan = FloorPlan.suiting(:tea, :wide)
 const seated: [Person] = [:hugo, :nia, :otto, :cleo, :dev, :greta, :milo, :lola]
 const baker = Card { offer: :cake, wish: :music }
 const musician = Card { offer: :music, wish: :cake }

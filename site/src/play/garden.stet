@@ -18,7 +18,7 @@ import ./visiting { visit }
 pub view Garden(visit: visit, on.review) {
   var keyboard = shortcuts.Listener()
   live party = visit.evening.party
-  live plan = FloorPlan { party: @party, shape: viewport.shape }
+  live plan = FloorPlan.suiting(@party, viewport.shape)
   live chats = chat_commands(visit.people)
 
   <main

@@ -13,7 +13,7 @@ import ./scarf { Scarf }
 
 pub view TurnByTurn(evening: Evening, people: [Person], notes: [Note]) {
   var selected: Size = notes.find_where(note => note.verdict.is_forgetting()) else 0
-  live plan = FloorPlan { party: evening.party, shape: viewport.shape }
+  live plan = FloorPlan.suiting(evening.party, viewport.shape)
   live knowable = notes.count(note => not note.knowable.is_empty())
 
   <section>

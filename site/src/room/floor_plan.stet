@@ -7,38 +7,63 @@ pub data Point { x: F64, y: F64 }
 
 pub type Shape = wide | tall
 
-pub data FloorPlan { party: Party, shape: Shape }
+// The garden has an arrangement for each shape of window. This is 0 for the tall one, 1 for the
+// wide one, and in between while the tables are on their way.
+pub type Wideness = F64 where 0.0 <= it <= 1.0
+
+pub data FloorPlan { party: Party, wideness: Wideness }
 
 const first_row = 292.0
 const row_gap = 228.0
 
-pub fn FloorPlan.columns(self) -> Size {
-  match (@party, @shape) {
-    (:tea, :tall) => 1
-    (:wedding, :wide) => 3
-    else => 2
-  }
+pub fn FloorPlan.suiting(party: Party, shape: Shape) -> FloorPlan {
+  FloorPlan { party, wideness: if shape == :wide { 1.0 } else { 0.0 } }
 }
 
-pub fn FloorPlan.width(self) -> F64 {
-  match (@party, @shape) {
-    (:tea, :tall) => 500.0
-    (_, :tall) => 660.0
-    (:wedding, :wide) => 1260.0
-    (_, :wide) => 1060.0
-  }
+data Arrangement { columns: Size, width: F64, chair_gap: F64 }
+
+table arrangement(party: Party, shape: Shape) -> Arrangement {
+  :tea     | :tall => Arrangement { columns: 1, width: 500.0, chair_gap: 108.0 }
+  _        | :tall => Arrangement { columns: 2, width: 660.0, chair_gap: 98.0 }
+  :wedding | :wide => Arrangement { columns: 3, width: 1260.0, chair_gap: 116.0 }
+  _        | :wide => Arrangement { columns: 2, width: 1060.0, chair_gap: 116.0 }
 }
+
+fn Arrangement.table(self, table: Size) -> Point {
+  column = F64(table % @columns) + 0.5
+  Point { x: @width * column / F64(@columns), y: first_row + row_gap * F64(table / @columns) }
+}
+
+fn FloorPlan.tall(self) -> Arrangement { arrangement(@party, :tall) }
+
+fn FloorPlan.wide(self) -> Arrangement { arrangement(@party, :wide) }
+
+// What a distance across the garden is now, given what it is in each arrangement.
+fn FloorPlan.across(self, tall: F64, wide: F64) -> F64 { tall + (wide - tall) * ease(@wideness) }
+
+// The same for a distance down it. A table that changes rows pulls out into the aisle between them
+// at the start, and pulls in at the end, so that it passes the others without hiding a face.
+fn FloorPlan.down(self, tall: F64, wide: F64) -> F64 {
+  (pulled_out, pulled_in) = (ease(@wideness / 0.3), ease((@wideness - 0.7) / 0.3))
+  tall + (wide - tall) * (pulled_out + pulled_in) / 2.0
+}
+
+// Goes from 0 to 1 as `progress` does, but starts and stops gently.
+pub fn ease(progress: F64) -> F64 {
+  t = progress.clamp(0.0, 1.0)
+  t * t * (3.0 - 2.0 * t)
+}
+
+pub fn FloorPlan.width(self) -> F64 { @across(@tall().width, @wide().width) }
 
 pub fn FloorPlan.height(self) -> F64 { @table(@party.tables - 1).y + 156.0 }
 
-pub fn FloorPlan.chair_gap(self) -> F64 {
-  if @shape == :wide { 116.0 } else if @party == :tea { 108.0 } else { 98.0 }
-}
+pub fn FloorPlan.chair_gap(self) -> F64 { @across(@tall().chair_gap, @wide().chair_gap) }
 
 // The point above the middle of the table, level with its guests' faces.
 pub fn FloorPlan.table(self, table: Size) -> Point {
-  column = F64(table % @columns()) + 0.5
-  Point { x: @width() * column / F64(@columns()), y: first_row + row_gap * F64(table / @columns()) }
+  (tall, wide) = (@tall().table(table), @wide().table(table))
+  Point { x: @across(tall.x, wide.x), y: @down(tall.y, wide.y) }
 }
 
 pub fn FloorPlan.table_width(self) -> F64 { @chair_gap() * F64(@party.chairs_per_table) + 24.0 }
@@ -52,9 +77,7 @@ pub fn FloorPlan.chair(self, chair: Chair) -> Point {
 pub const aunt = Point { x: 82.0, y: 108.0 }
 
 // The left and right ends of the dance floor. A wide garden has room for a gramophone beside it.
-pub fn FloorPlan.dance_floor(self) -> (F64, F64) {
-  (165.0, @width() - if @shape == :wide { 165.0 } else { 12.0 })
-}
+pub fn FloorPlan.dance_floor(self) -> (F64, F64) { (165.0, @width() - @across(12.0, 165.0)) }
 
 // Couples fill the floor from the middle outward, in two staggered rows.
 pub fn FloorPlan.dancer(self, couple: Size, is_on_left: Bool) -> Point {

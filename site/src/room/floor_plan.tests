@@ -1,4 +1,7 @@
-test "every chair is in the garden, and clear of the others" (plan: FloorPlan) {
+import ../rules/party { Party }
+
+test "every chair is in the garden, and clear of the others" (party: Party, shape: Shape) {
+  plan = FloorPlan.suiting(party, shape)
   for chair in 0..plan.party.guest_count() {
     at = plan.chair(chair)
     expect 50.0 <= at.x <= plan.width() - 50.0 and at.y + 130.0 <= plan.height()
@@ -8,7 +11,28 @@ test "every chair is in the garden, and clear of the others" (plan: FloorPlan) {
   }
 }
 
-test "every couple has its own place on the dance floor" (plan: FloorPlan) {
+test "all the way between the arrangements, each table is in the garden, and no face is on another" {
+  plan = FloorPlan {
+    party: each(Party.tea, :supper, :wedding),
+    wideness: F64(each(0..=150)) / 150.0,
+  }
+
+  for table in 0..plan.party.tables {
+    (at, half) = (plan.table(table), plan.table_width() / 2.0)
+    expect half <= at.x <= plan.width() - half and 292.0 <= at.y and at.y + 156.0 <= plan.height()
+  }
+
+  // A face is 46 units wide and 48 tall.
+  for chair in 0..plan.party.guest_count() {
+    for other in 0..chair {
+      (one, two) = (plan.chair(chair), plan.chair(other))
+      expect (one.x - two.x).abs() >= 46.0 or (one.y - two.y).abs() >= 48.0
+    }
+  }
+}
+
+test "every couple has its own place on the dance floor" {
+  plan = FloorPlan { party: each(Party.tea, :supper, :wedding), wideness: F64(each(0..=10)) / 10.0 }
   (left, right) = plan.dance_floor()
   for couple in 0..plan.party.guest_count() / 2 {
     at = plan.dancer(couple, true)

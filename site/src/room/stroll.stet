@@ -1,6 +1,6 @@
 // The way from one chair to another. It bows to the walker's left, so two guests who swap pass on
 // opposite sides, and neither hides the other.
-import ./floor_plan { Point }
+import ./floor_plan { Point, ease }
 
 pub data Stroll { from: Point, to: Point }
 
@@ -9,7 +9,7 @@ const bow = 76.0
 
 // `progress` runs from 0 to 1. The walker starts and stops gently.
 pub fn Stroll.at(self, progress: F64) -> Point {
-  t = progress * progress * (3.0 - 2.0 * progress)
+  t = ease(progress)
   bend = @bend()
   Point { x: curve(@from.x, bend.x, @to.x, t), y: curve(@from.y, bend.y, @to.y, t) }
 }
