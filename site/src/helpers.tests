@@ -66,7 +66,10 @@ pub fn across(tab: BrowserTab, name: Str) -> F64 { style_number(tab, "[data-gues
 pub fn down(tab: BrowserTab, name: Str) -> F64 { style_number(tab, "[data-guest={name}]", "--y") }
 
 pub fn style_number(tab: BrowserTab, selector: Str, property: Str) -> F64 {
-  style = tab.attribute(css(selector), "style") else panic("no style")
+  number_in(tab.attribute(css(selector), "style") else panic("no style"), property)
+}
+
+pub fn number_in(style: Str, property: Str) -> F64 {
   (_, rest) = style.cut_text("{property}:")
   (value, _) = (rest else panic("no such property")).cut(';')
   value.replace("%", "").trim().to_float() else panic("no number")

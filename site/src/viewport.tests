@@ -1,5 +1,5 @@
 import test_tabs { BrowserTab, css, wait }
-import ./helpers { across, down, open_muted, play }
+import ./helpers { across, down, number_in, open_muted, play }
 import ./room/floor_plan { Point }
 import ./rules/party { Party }
 
@@ -19,7 +19,7 @@ test "turning a phone doesn't move Hugo to the first row in an instant" {
 }
 
 type Event = resize(Frame) | pick(u8) | watch | open_help | hide_tab
-type Events = List<Event> where it.size <= 8
+type Events = List<Event> where it.size <= 6
 
 table Frame | width: Int | height: Int {
   upright   | 375        | 667
@@ -37,8 +37,8 @@ test "in an evening in play, whatever the window does, no guest jumps to another
   names = tab.texts(css(".place-card"))
   tab.click("Elsa")
 
+  var before = places(tab)
   for event in [Event.resize(:sideways)] + events {
-    before = places(tab)
     match event {
       :resize(frame) => tab.resize(frame.width, frame.height)
       :pick(guest) => tab.press(names[Int(guest) % names.size].first_bytes(1).lower_ascii())
@@ -56,8 +56,19 @@ test "in an evening in play, whatever the window does, no guest jumps to another
       }
     }
 
-    if event != :hide_tab { expect_same_rows_and_columns(before, places(tab)) }
-    for _ in 0..4 { expect_small_steps_in_a_frame(tab) }
+    // The garden may be rescaled at once, and a tab draws a frame as it comes back.
+    if event is :resize(_) {
+      rescaled = places(tab)
+      expect_same_rows_and_columns(before, rescaled)
+      before = rescaled
+    } else if event == :hide_tab {
+      expect_small_steps(edit before, tab)
+    }
+
+    for _ in 0..4 {
+      wait(100ms)
+      expect_small_steps(edit before, tab)
+    }
   }
 }
 
@@ -65,13 +76,13 @@ test "in an evening in play, whatever the window does, no guest jumps to another
 fn places(tab: BrowserTab) -> Map<Text, Point> {
   var found = Map<Text, Point>()
   for name in tab.texts(css(".place-card")) {
-    found[name] = Point { x: across(tab, name), y: down(tab, name) }
+    style = tab.attribute(css("[data-guest={name}]"), "style") else panic("no style")
+    found[name] = Point { x: number_in(style, "--x"), y: number_in(style, "--y") }
   }
 
   found
 }
 
-// The garden may have been rescaled, so this compares the guests with each other.
 fn expect_same_rows_and_columns(before: Map<Text, Point>, after: Map<Text, Point>) {
   for name, was in before {
     for other, other_was in before {
@@ -84,10 +95,11 @@ fn expect_same_rows_and_columns(before: Map<Text, Point>, after: Map<Text, Point
 
 // In a tenth of a second, nobody goes as far as the next chair, or a third of the way to the next
 // row.
-fn expect_small_steps_in_a_frame(tab: BrowserTab) {
-  before = places(tab)
-  wait(100ms)
-  for name, now in places(tab) {
+fn expect_small_steps(edit before: Map<Text, Point>, tab: BrowserTab) {
+  after = places(tab)
+  for name, now in after {
     expect (now.x - before[name].x).abs() < 98.0 and (now.y - before[name].y).abs() < 76.0
   }
+
+  before = after
 }

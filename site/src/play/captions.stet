@@ -6,7 +6,11 @@ import ../rules/turns { Chat, Turn }
 
 pub data Caption { headline: Text, detail: Text }
 
-pub fn caption(evening: Evening, people: [Person]) -> Caption {
+pub fn caption(evening: Evening, people: [Person], are_tables_moving: Bool) -> Caption {
+  if are_tables_moving {
+    return Caption { headline: "The tables are being moved.", detail: "Everyone keeps their chair." }
+  }
+
   match evening.phase {
     :mingling if evening.turns.is_empty() => Caption {
       headline: "Pick a guest to chat with.",

@@ -3,13 +3,11 @@ import icons { Icon }
 import widgets/shortcuts
 import ../art/people { Person }
 import ../occasions { aunt_at, title }
-import ../room/floor_plan { FloorPlan }
 import ../room/knitting { KnittingAunt }
 import ../room/room { Room }
 import ../rules/evening { Evening }
 import ../rules/party { Guest }
 import ../saved
-import ../viewport
 import ./captions { caption }
 import ./guests { Guests }
 import ./help { Help }
@@ -18,7 +16,6 @@ import ./visiting { visit }
 pub view Garden(visit: visit, on.review) {
   var keyboard = shortcuts.Listener()
   live party = visit.evening.party
-  live plan = FloorPlan.suiting(@party, viewport.shape)
   live chats = chat_commands(visit.people)
 
   <main
@@ -28,9 +25,9 @@ pub view Garden(visit: visit, on.review) {
     }
   >
     <TopBar evening={visit.evening} on.help={visit.set_paused(true)}/>
-    <Room plan={@plan}>
+    <Room plan={visit.plan}>
       <KnittingAunt aunt={aunt_at(@party)} rows={visit.evening.turns.size}/>
-      <Guests visit={visit} plan={@plan}/>
+      <Guests visit={visit} plan={visit.plan}/>
     </Room>
     <CaptionBar visit={visit} on.review={on.review()}/>
     if visit.is_paused { <Help on.close={visit.set_paused(false)}/> }
@@ -78,7 +75,7 @@ view TopBar(evening: Evening, on.help) {
 }
 
 view CaptionBar(visit: visit, on.review) {
-  live words = caption(visit.evening, visit.people)
+  live words = caption(visit.evening, visit.people, visit.are_tables_moving)
 
   <footer>
     <div role="status">

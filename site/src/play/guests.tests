@@ -84,8 +84,8 @@ fn expect_whole_swap_despite(distractions: [Distraction]) {
 
     expect tab.texts(css(".walking .place-card")) == ["Elsa", "Parisa"]
     expect tab.count(css(".bubble")) == 0
+    if headline(tab) != "The tables are being moved." { watched += 100ms }
     wait(100ms)
-    watched += 100ms
   }
 
   expect seating(tab) == second_seating and watched >= 2900ms
@@ -107,6 +107,7 @@ test "turning a phone moves the tables, and everyone keeps their chair" {
   wait(8s)
   expect across(tab, "Elsa") > across(tab, "Otto")
   tab.resize(390, 800)
+  wait(1600ms)
   expect seating(tab) == second_seating
 
   // The second table is now below the first, and Elsa and Otto are each second from the left.

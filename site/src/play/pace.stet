@@ -1,4 +1,5 @@
-// How long each phase stays in view, and which step the clock takes when its time is up.
+// How long each phase stays in view, which step the clock takes when its time is up, and how fast the tables are moved.
+import ../room/floor_plan { Shape }
 import ../rules/evening { Phase, Step }
 
 const miss_shows_for = 4s
@@ -7,6 +8,8 @@ const match_shows_for = 1800ms
 // Guests who swap stand for a moment, to catch the eye, before they set off.
 pub const standing_time = 900ms
 pub const walking_time = 2s
+
+pub const moving_time = 1500ms
 
 // A longer gap between frames means that the page was hidden or stalled, so it's cut to this.
 const longest_frame_ms = 100
@@ -36,6 +39,27 @@ pub fn step_due(phase: Phase, watched: Duration, is_unhurried: Bool) -> Step? {
 
   if watched < try duration(phase, is_unhurried) { return none }
   if phase is :swapping(_) { :sit_down } else { :move_on }
+}
+
+// Where the tables are is given as the time that it takes to move them there from the tall arrangement. This is where they belong in a window of this shape.
+pub fn tables_for(shape: Shape) -> Duration {
+  claim result == if shape == :wide { 1500ms } else { 0s }
+
+  if shape == :wide { moving_time } else { 0s }
+}
+
+// Where the tables are once they've been watched for a little longer.
+pub fn move_tables(from: Duration, shape: Shape, watched: Duration) -> Duration {
+  require watched >= 0s
+
+  // They come nearer to their places by just the time that was watched, until they're there.
+  spec to = tables_for(shape).ms()
+  claim (to - result.ms()).abs() == max((to - from.ms()).abs() - watched.ms(), 0)
+
+  // However the window has changed, they never jump.
+  claim (result.ms() - from.ms()).abs() <= watched.ms()
+
+  min(max(tables_for(shape), from - watched), from + watched)
 }
 
 // How much of the gap between two frames counts as having been watched.

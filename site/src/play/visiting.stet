@@ -1,12 +1,14 @@
 // The player's visit to one party: the evening's state, and the timing of what they see.
 import ../art/people { cast }
+import ../room/floor_plan { FloorPlan, is_rearranged }
 import ../rules/diary { Entry, Score }
 import ../rules/evening { Evening, Step }
 import ../rules/party { Guest, Party }
 import ../rules/review { tally, write_notes }
 import ../saved
+import ../viewport
 import ./chimes
-import ./pace { frame_time, standing_time, step_due, walking_time }
+import ./pace { frame_time, move_tables, moving_time, standing_time, step_due, tables_for, walking_time }
 import ./tunes { tune }
 
 // An introduction can't be cut shorter than this, so a double click doesn't hide it unseen.
@@ -28,15 +30,34 @@ pub helper visit(party: Party, seed: Int) {
   pub live time_left = @duration.map(whole => 1.0 - share(@watched, whole))
   pub live walked = share(@watched - standing_time, walking_time)
 
+  // The garden is drawn from where the tables are, which may lag behind the window's shape.
+  var tables = tables_for(viewport.shape)
+  pub live plan = FloorPlan { party, wideness: share(@tables, moving_time) }
+  pub live are_tables_moving = @tables != tables_for(viewport.shape)
+
+  // There's no need to show a move if nobody changes rows, or there are no places to remember.
+  task rearrange_at_once {
+    run while not (is_rearranged(party) and @evening.is_in_play())
+    restart on viewport.shape
+
+    @tables = tables_for(viewport.shape)
+  }
+
   // Time is counted in frames, which a hidden tab doesn't get, so nothing happens unseen.
   task keep_time {
-    run while not @is_paused and @evening.phase is :introduced(_) | :swapping(_)
+    run while not @is_paused and (@are_tables_moving or @evening.phase is :introduced(_) | :swapping(_))
 
     var last_frame = await Window.next_frame()
     loop {
       now = await Window.next_frame()
-      @watched += frame_time(now - last_frame)
+      frame = frame_time(now - last_frame)
       last_frame = now
+      if @are_tables_moving {
+        @tables = move_tables(@tables, viewport.shape, frame)
+        continue
+      }
+
+      @watched += frame
       if step_due(@evening.phase, @watched, saved.settings.is_unhurried) is some(step) {
         advance(step)
       }
@@ -58,7 +79,7 @@ pub helper visit(party: Party, seed: Int) {
 
   // A pick during an introduction ends it, and starts the next turn unless a swap comes first.
   pub fn pick(guest: Guest) {
-    if not @evening.is_single(guest) { return }
+    if @are_tables_moving or not @evening.is_single(guest) { return }
     if @watched >= shortest_look { advance(:move_on) }
     advance(:chat(guest))
   }

@@ -29,6 +29,13 @@ table arrangement(party: Party, shape: Shape) -> Arrangement {
   _        | :wide => Arrangement { columns: 2, width: 1060.0, chair_gap: 116.0 }
 }
 
+// Whether a party's tables are in other rows and columns in a window of the other shape.
+pub fn is_rearranged(party: Party) -> Bool {
+  claim result == (party != :supper)
+
+  arrangement(party, :tall).columns != arrangement(party, :wide).columns
+}
+
 fn Arrangement.table(self, table: Size) -> Point {
   column = F64(table % @columns) + 0.5
   Point { x: @width * column / F64(@columns), y: first_row + row_gap * F64(table / @columns) }

@@ -98,6 +98,11 @@ pub fn Evening.is_single(self, guest: Guest) -> Bool {
   guest < @chairs.size and not is_paired(@turns, guest)
 }
 
+// From the first chat until everyone is dancing, the player has places to remember.
+pub fn Evening.is_in_play(self) -> Bool {
+  @phase != :over and (@phase != :mingling or not @turns.is_empty())
+}
+
 // Takes the step and returns true, or returns false if this isn't the moment for it.
 pub fn Evening.advance(edit self, step: Step) -> Bool {
   claim result == (old self).allows(step)
