@@ -1,5 +1,8 @@
 import test_tabs { BrowserTab, css, wait }
-import ./helpers { across, down, number_in, open_muted, play }
+import ./helpers {
+  across, down, headline, introduce, muddled_tea, number_in, open_muted, perfect_tea, play, seating,
+  style_number,
+}
 import ./room/floor_plan { Point }
 import ./rules/party { Party }
 
@@ -11,11 +14,171 @@ fn open_upright(party: Str) -> BrowserTab {
   tab
 }
 
-test "turning a phone doesn't move Hugo to the first row in an instant" {
+fn turn_phone_at_wedding() -> BrowserTab {
   tab = open_upright("wedding")
   play(tab, [("Elsa", "Otto")])
+  tab.set_frame_rate(50)
   tab.resize(667, 375)
+  tab
+}
+
+fn is_moving(tab: BrowserTab) -> Bool { headline(tab) == "The tables are being moved." }
+
+// To within one of the fifty frames in a second.
+fn expect_move_to_take(time: Duration, tab: BrowserTab) {
+  wait(time - 40ms)
+  expect is_moving(tab)
+  wait(60ms)
+  expect not is_moving(tab)
+}
+
+// The guests who are level with this one, from left to right.
+fn row_of(tab: BrowserTab, name: Str) -> Text {
+  tab.texts(css(".place-card"))
+    .filter(other => down(tab, other) == down(tab, name))
+    .sorted_by(other => across(tab, other))
+    .join(" ")
+}
+
+const upright_row = "Hugo Femi Jun Iris Rosa Milo"
+const sideways_row = "Elsa Otto Quinn Ada Lola Parisa Hugo Femi Jun"
+
+test "turning a phone doesn't move Hugo to the first row in an instant" {
+  tab = turn_phone_at_wedding()
   expect down(tab, "Hugo") > down(tab, "Elsa") and across(tab, "Hugo") == across(tab, "Elsa")
+}
+
+test "the tables take a second and a half, in which nobody is picked and no turn is spent" {
+  tab = turn_phone_at_wedding()
+  diary = tab.stored(:local, "diary")
+  wait(750ms)
+  expect row_of(tab, "Hugo") == "Hugo Femi Jun" and across(tab, "Hugo") > across(tab, "Quinn")
+  tab.press("h")
+  tab.click("Ada")
+  expect tab.count(css(".bubble")) == 0
+
+  expect_move_to_take(750ms, tab)
+  expect row_of(tab, "Hugo") == sideways_row and tab.stored(:local, "diary") == diary
+  tab.press("h")
+  expect tab.count(css("[data-guest=Hugo] .bubble")) == 1 and tab.is_visible("1 turn")
+}
+
+test "the tables wait behind the help" {
+  tab = turn_phone_at_wedding()
+  wait(500ms)
+  tab.click("Help and settings")
+  midway = places(tab)
+  wait(1m)
+  tab.press("escape")
+  expect places(tab) == midway
+  expect_move_to_take(1s, tab)
+}
+
+test "the tables wait while the tab is hidden" {
+  tab = turn_phone_at_wedding()
+  wait(500ms)
+  tab.hide()
+  midway = places(tab)
+  wait(1m)
+  expect places(tab) == midway
+
+  // The frame that a tab draws as it comes back counts for a tenth of a second, as in a walk.
+  tab.show()
+  expect_move_to_take(900ms, tab)
+}
+
+test "a phone that's turned behind the help has its whole move afterward" {
+  tab = open_upright("wedding")
+  tab.set_frame_rate(50)
+  tab.click("Elsa")
+  tab.click("Help and settings")
+  tab.resize(667, 375)
+  wait(1m)
+  tab.press("escape")
+  expect row_of(tab, "Hugo") == upright_row
+  expect_move_to_take(1500ms, tab)
+}
+
+test "if the phone is turned back midway, the tables return from where they are" {
+  tab = turn_phone_at_wedding()
+  wait(750ms)
+  midway = places(tab)
+  tab.resize(375, 667)
+  expect places(tab) == midway
+  expect_move_to_take(750ms, tab)
+  expect row_of(tab, "Hugo") == upright_row
+}
+
+test "pictures stay with their guests during a move, and then have the rest of their time" {
+  tab = open_upright("tea")
+  tab.set_frame_rate(50)
+  introduce(tab, "Elsa", "Otto")
+  wait(1s)
+  tab.resize(667, 375)
+
+  // A pick would otherwise end the introduction.
+  tab.press("h")
+  expect_move_to_take(1500ms, tab)
+  expect headline(tab) == "Elsa and Otto discuss the weather."
+  wait(2940ms)
+  expect tab.count(css(":is([data-guest=Elsa], [data-guest=Otto]) .bubble")) == 2
+  wait(100ms)
+  expect tab.count(css(".bubble")) == 0
+}
+
+test "two guests who are changing tables finish their walk once the tables have stopped" {
+  tab = open_upright("tea")
+  play(tab, muddled_tea[..3])
+  tab.set_frame_rate(50)
+  introduce(tab, "Parisa", "Elsa")
+  wait(5900ms)
+  tab.resize(667, 375)
+  expect_move_to_take(1500ms, tab)
+
+  // They're still halfway between their chairs, which are now at 91 and 737.
+  for name in ["Elsa", "Parisa"] { expect (across(tab, name) - 414.0).abs() < 20.0 }
+  wait(900ms)
+  expect tab.texts(css(".walking .place-card")) == ["Elsa", "Parisa"]
+  wait(200ms)
+  expect row_of(tab, "Elsa") == "Parisa Otto Quinn Ada Lola Elsa Hugo Femi"
+  expect seating(tab) == row_of(tab, "Elsa") and headline(tab) == "Who's next?"
+}
+
+test "the supper's tables need no move, so its clock and its picks go on" {
+  tab = open_upright("supper")
+  tab.click("Elsa")
+  tab.resize(667, 375)
+  expect not is_moving(tab) and across(tab, "Elsa") == 149.0
+  tab.click("Otto")
+  expect tab.is_visible("1 turn")
+}
+
+test "before the first chat and after the last dance begins, the tables are rearranged at once" {
+  tab = open_upright("tea")
+  expect row_of(tab, "Elsa") == "Elsa Otto Quinn Ada"
+  tab.resize(667, 375)
+  expect row_of(tab, "Elsa") == seating(tab) and not is_moving(tab)
+  play(tab, perfect_tea)
+  tab.resize(375, 667)
+  expect headline(tab) == "Everyone is dancing!" and style_number(tab, ".stage", "--width") == 500.0
+}
+
+test "an evening that's reloaded or opened starts in the arrangement that suits the window" {
+  tab = turn_phone_at_wedding()
+  tab.reload()
+  expect row_of(tab, "Hugo") == sideways_row and not is_moving(tab)
+  tab.click("Leave the party")
+  tab.resize(375, 667)
+  tab.click("Carry on at The big wedding")
+  expect row_of(tab, "Hugo") == upright_row and not is_moving(tab)
+}
+
+test "a move goes on undisturbed while a second window plays the same evening" {
+  tab = turn_phone_at_wedding()
+  other = open_muted("/?party=wedding&seed=1")
+  other.click("Hugo")
+  expect tab.count(css("[data-guest=Hugo] .bubble")) == 1 and not is_moving(other)
+  expect_move_to_take(1500ms, tab)
 }
 
 type Event = resize(Frame) | pick(u8) | watch | open_help | hide_tab
