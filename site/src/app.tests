@@ -126,6 +126,36 @@ fn expect_whole_in_any_window(tab: BrowserTab) {
   }
 }
 
+test "all through a move, the tables are in the window, and bubbles and dancers keep up" {
+  set_time_limit(5m)
+  (party, partner) = each(("tea", "Quinn"), ("wedding", "Iris"))
+  tab = open_muted("/?party={party}&seed=1")
+  tab.resize(320, 568)
+  play(tab, [("Elsa", partner)])
+  tab.click("Hugo")
+  wait(1s)
+
+  for (width, height) in [(568, 320), (320, 568)] {
+    tab.resize(width, height)
+    window = BoundingBox { x: 0.0, y: 0.0, width: F64(width), height: F64(height) }
+    for _ in 0..8 {
+      wait(200ms)
+      for cloth in tab.bounding_boxes(css(".cloth")) { expect is_within(cloth, window) }
+      (bubble, hugo) = (tab.bounding_box(css(".bubble")), tab.bounding_box("Hugo"))
+      expect (middle(bubble) - middle(hugo)).abs() < 1.0
+      expect (bubble.y + bubble.height - hugo.y).abs() < 5.0
+
+      floor = tab.bounding_box(css(".boards"))
+      for dancer in tab.bounding_boxes(css(".dancing")) {
+        feet = BoundingBox { ..dancer, y: dancer.y + dancer.height, height: 0.0 }
+        expect is_within(feet, floor)
+      }
+    }
+  }
+}
+
+fn middle(box: BoundingBox) -> F64 { box.x + box.width / 2.0 }
+
 fn is_within(box: BoundingBox, frame: BoundingBox) -> Bool {
   frame.x <= box.x
     and box.x + box.width <= frame.x + frame.width
