@@ -8,7 +8,10 @@ pub data Caption { headline: Text, detail: Text }
 
 pub fn caption(evening: Evening, people: [Person], are_tables_moving: Bool) -> Caption {
   if are_tables_moving {
-    return Caption { headline: "The tables are being moved.", detail: "Everyone keeps their chair." }
+    return Caption {
+      headline: "The tables are being moved.",
+      detail: "Everyone keeps their chair.",
+    }
   }
 
   match evening.phase {

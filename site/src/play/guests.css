@@ -38,6 +38,16 @@
   .pick:hover ~ :global(.guest) :global(.figure) { scale: 1.06 }
 }
 
+/* A new couple glides from their chairs. What's eased is the share of the way that's left, since
+   easing their position would leave dancers behind whenever the dance floor moved. */
+@property --way-left { syntax: "<number>"; inherits: false; initial-value: 1 }
+
+.is-dancing {
+  --way-left: 0;
+  margin-left: calc(var(--way-left) * (var(--chair-x) - var(--x)) * var(--unit));
+  margin-top: calc(var(--way-left) * (var(--chair-y) - var(--y)) * var(--unit));
+}
+
 @media (prefers-reduced-motion: no-preference) {
-  .is-dancing { transition: left 0.9s ease-in-out, top 0.9s ease-in-out }
+  .is-dancing { transition: --way-left 0.9s ease-in-out }
 }

@@ -52,6 +52,8 @@ view GuestButton(visit: visit, plan: FloorPlan, guest: Guest) {
   <Spot
     at={@dancing_at else @walking_at else plan.chair(@chair)}
     class="attendee is-{@pose.name}"
+    style.--chair-x={plan.chair(@chair).x}
+    style.--chair-y={plan.chair(@chair).y}
     data-guest={@person.label}
   >
     <button

@@ -1,4 +1,5 @@
-// How long each phase stays in view, which step the clock takes when its time is up, and how fast the tables are moved.
+// How long each phase stays in view, which step the clock takes when its time is up, and how fast
+// the tables are moved.
 import ../room/floor_plan { Shape }
 import ../rules/evening { Phase, Step }
 
@@ -41,7 +42,8 @@ pub fn step_due(phase: Phase, watched: Duration, is_unhurried: Bool) -> Step? {
   if phase is :swapping(_) { :sit_down } else { :move_on }
 }
 
-// Where the tables are is given as the time that it takes to move them there from the tall arrangement. This is where they belong in a window of this shape.
+// Where the tables are is given as the time that it takes to move them there from the tall
+// arrangement. This is where they belong in a window of this shape.
 pub fn tables_for(shape: Shape) -> Duration {
   claim result == if shape == :wide { 1500ms } else { 0s }
 

@@ -8,7 +8,9 @@ import ../rules/review { tally, write_notes }
 import ../saved
 import ../viewport
 import ./chimes
-import ./pace { frame_time, move_tables, moving_time, standing_time, step_due, tables_for, walking_time }
+import ./pace {
+  frame_time, move_tables, moving_time, standing_time, step_due, tables_for, walking_time,
+}
 import ./tunes { tune }
 
 // An introduction can't be cut shorter than this, so a double click doesn't hide it unseen.
@@ -45,7 +47,8 @@ pub helper visit(party: Party, seed: Int) {
 
   // Time is counted in frames, which a hidden tab doesn't get, so nothing happens unseen.
   task keep_time {
-    run while not @is_paused and (@are_tables_moving or @evening.phase is :introduced(_) | :swapping(_))
+    run while not @is_paused
+      and (@are_tables_moving or @evening.phase is :introduced(_) | :swapping(_))
 
     var last_frame = await Window.next_frame()
     loop {
