@@ -55,11 +55,11 @@ pub fn move_tables(from: Duration, shape: Shape, watched: Duration) -> Duration 
   require watched >= 0s
 
   // They come nearer to their places by just the time that was watched, until they're there.
-  spec to = tables_for(shape).ms()
-  claim (to - result.ms()).abs() == max((to - from.ms()).abs() - watched.ms(), 0)
+  spec to = tables_for(shape)
+  claim result == if from < to { min(from + watched, to) } else { max(from - watched, to) }
 
   // However the window has changed, they never jump.
-  claim (result.ms() - from.ms()).abs() <= watched.ms()
+  claim from - watched <= result <= from + watched
 
   min(max(tables_for(shape), from - watched), from + watched)
 }
