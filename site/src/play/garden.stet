@@ -44,7 +44,6 @@ fn chat_commands(people: [Person]) -> List<shortcuts.Command<Guest>> {
 }
 
 view TopBar(evening: Evening, on.help) {
-  live couples = evening.turns.count(turn => turn.is_match())
   live is_muted = saved.settings.is_muted
 
   <header>
@@ -56,7 +55,7 @@ view TopBar(evening: Evening, on.help) {
     </div>
     <p class="pill progress">
       <span>{evening.turns.size.with_noun("turn", "turns")}</span>
-      <span>"{@couples} of {evening.party.guest_count() / 2} couples"</span>
+      <span>"{evening.couples()} of {evening.party.guest_count() / 2} couples"</span>
     </p>
     <div class="pill tools">
       <button

@@ -1,10 +1,10 @@
 // The player's visit to one party: the evening's state, and the timing of what they see.
 import ../art/people { cast }
 import ../room/floor_plan { FloorPlan, is_rearranged }
-import ../rules/diary { Entry, Score }
+import ../rules/diary { Entry }
 import ../rules/evening { Evening, Step }
 import ../rules/party { Guest, Party }
-import ../rules/review { tally, write_notes }
+import ../rules/standing { score }
 import ../saved
 import ../viewport
 import ./chimes
@@ -98,10 +98,4 @@ pub helper visit(party: Party, seed: Int) {
 
 fn share(part: Duration, whole: Duration) -> F64 {
   (F64(part.ms()) / F64(whole.ms())).clamp(0.0, 1.0)
-}
-
-fn score(evening: Evening) -> Score? {
-  if evening.phase != :over { return none }
-  notes = write_notes(evening.turns, evening.chairs.size)
-  Score { forgotten: tally(notes).forgotten, turns: notes.size }
 }

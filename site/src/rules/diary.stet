@@ -14,7 +14,8 @@ pub data Score { forgotten: Int, turns: Int }
 
 data Best { party: Party, score: Score }
 
-pub type Diary { entries: List<Entry> = [], bests: List<Best> = [] }
+// The entry with the latest step comes first.
+pub type Diary { pub readonly entries: List<Entry> = [], bests: List<Best> = [] }
 pub Diary is Json
 
 pub fn Diary.new() -> Diary { Diary {} }

@@ -98,6 +98,8 @@ pub fn Evening.is_single(self, guest: Guest) -> Bool {
   guest < @chairs.size and not is_paired(@turns, guest)
 }
 
+pub fn Evening.couples(self) -> Int { @turns.count(turn => turn.is_match()) }
+
 // From the first chat until everyone is dancing, the player has places to remember.
 pub fn Evening.is_in_play(self) -> Bool {
   @phase != :over and (@phase != :mingling or not @turns.is_empty())

@@ -1,0 +1,55 @@
+// How far an evening has come, and a line that says so for each one in the diary.
+import ./diary { Diary, Score }
+import ./evening { Evening }
+import ./party { Party }
+import ./review { tally, write_notes }
+
+// An unfinished evening has no count of forgetting to show, since the aunt is silent until the end.
+pub type Standing = unfinished(turns: Int, couples: Int) | finished(Score)
+
+pub data Line { party: Party, seed: Int, standing: Standing }
+
+// Each evening is restored as its address would restore it, so that a line can't disagree with what
+// it leads to, whatever score was saved.
+pub fn list_evenings(diary: Diary) -> List<Line> {
+  // Every evening that's kept has a line, in the diary's order.
+  claim result.size == diary.entries.size
+  claim every at, line in result {
+    line.party == diary.entries[at].party
+      and line.seed == diary.entries[at].seed
+      and describes(
+        line.standing,
+        Evening.after(line.party, line.seed, diary.steps(line.party, line.seed)),
+      )
+  }
+
+  diary.entries.map(entry => {
+    evening = Evening.after(entry.party, entry.seed, diary.steps(entry.party, entry.seed))
+    Line { party: entry.party, seed: entry.seed, standing: standing(evening) }
+  })
+}
+
+spec fn describes(standing: Standing, evening: Evening) -> Bool {
+  match standing {
+    :unfinished(turns, couples) => evening.phase != :over
+      and turns == evening.turns.size
+      and couples == evening.turns.count(turn => turn.is_match())
+    :finished(result) => evening.phase == :over
+      and result.turns == evening.turns.size
+      and result.forgotten == write_notes(evening.turns, evening.party.guest_count())
+        .count(note => note.verdict.is_forgetting())
+  }
+}
+
+fn standing(evening: Evening) -> Standing {
+  claim describes(result, evening)
+
+  if score(evening) is some(final) { return :finished(final) }
+  :unfinished(evening.turns.size, evening.couples())
+}
+
+pub fn score(evening: Evening) -> Score? {
+  if evening.phase != :over { return none }
+  notes = write_notes(evening.turns, evening.chairs.size)
+  Score { forgotten: tally(notes).forgotten, turns: notes.size }
+}
