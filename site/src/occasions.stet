@@ -15,3 +15,7 @@ pub table aunt_at(party: Party) -> Person {
 }
 
 pub fn address(party: Party, seed: Int) -> Href { "?party={party.name}&seed={seed}" }
+
+pub fn review_address(party: Party, seed: Int) -> Href {
+  "?party={party.name}&seed={seed}&review=true"
+}

@@ -7,3 +7,8 @@ pub fn how_often(times: Int) -> Text {
     else => "{times} times"
   }
 }
+
+// What follows "forgot".
+pub fn lapses(times: Int) -> Text {
+  if times == 0 { "nothing" } else { how_often(times) }
+}

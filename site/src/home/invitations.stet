@@ -6,8 +6,9 @@ import ../occasions { address, aunt_at, title }
 import ../rules/diary { Score }
 import ../rules/party { Party }
 import ../saved
-import ../wording { how_often }
+import ../wording { lapses }
 import ./banner { Banner }
+import ./evenings { Evenings }
 
 pub view Home() {
   <title>"The Aunts Remember Everyone"</title>
@@ -16,6 +17,7 @@ pub view Home() {
     <ul aria-label="Invitations">
       for party in Party.all { <Invitation party={party}/> }
     </ul>
+    <Evenings/>
     <h2 class="sr-only">"How to play"</h2>
     <HowToPlay/>
   </main>
@@ -57,6 +59,5 @@ table welcome(party: Party) -> Str {
 }
 
 fn describe(score: Score) -> Text {
-  lapses = if score.forgotten == 0 { "nothing" } else { how_often(score.forgotten) }
-  "Best: forgot {lapses} in {score.turns} turns"
+  "Best: forgot {lapses(score.forgotten)} in {score.turns} turns"
 }

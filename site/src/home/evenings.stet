@@ -1,0 +1,51 @@
+// The way back to each evening that the browser keeps.
+import icons { Icon }
+import ../art/figure { Portrait }
+import ../occasions { address, aunt_at, review_address, title }
+import ../rules/standing { Line, list_evenings }
+import ../saved
+import ../wording { lapses }
+
+pub view Evenings() {
+  live lines = list_evenings(saved.diary)
+
+  if not @lines.is_empty() {
+    <section aria-labelledby="evenings">
+      <h2 id="evenings">"Your evenings"</h2>
+      <ol>
+        for line in @lines key (line.party, line.seed) { <EveningLine line={line}/> }
+      </ol>
+    </section>
+  }
+}
+
+view EveningLine(line: Line) {
+  live is_finished = line.standing is :finished(_)
+
+  <li class="evening at-{line.party.name}">
+    <a
+      href={
+        if @is_finished {
+          review_address(line.party, line.seed)
+        } else {
+          address(line.party, line.seed)
+        }
+      }
+    >
+      <Portrait person={aunt_at(line.party)}/>
+      <div>
+        <h3>{title(line.party)}</h3>
+        <p>{describe(line)}</p>
+      </div>
+      <Icon name={icons.chevron_right}/>
+    </a>
+  </li>
+}
+
+fn describe(line: Line) -> Text {
+  match line.standing {
+    :unfinished(turns, couples) =>
+      "{turns.with_noun("turn", "turns")} with {couples} of {line.party.guest_count() / 2} couples"
+    :finished(score) => "{score.turns} turns, forgot {lapses(score.forgotten)}"
+  }
+}

@@ -1,0 +1,110 @@
+import test_tabs { BrowserTab, css, open_blank_tab, open_tab, wait }
+import ../helpers { introduce, muddled_tea, open_muted, open_review, open_tea, perfect_tea, play }
+
+with test_tabs
+
+fn lines(tab: BrowserTab) -> List<Text> { tab.texts(css(".evening")) }
+
+fn open_line(tab: BrowserTab, number: Int) { tab.click(css(".evening:nth-child({number}) a")) }
+
+fn open_after_three_teas() -> BrowserTab {
+  tab = open_tea()
+  play(tab, [
+    ("Elsa", "Otto"), ("Quinn", "Ada"), ("Elsa", "Quinn"), ("Otto", "Ada"), ("Lola", "Hugo"),
+    ("Parisa", "Femi"),
+  ])
+  tab.visit("/?party=tea&seed=2")
+  play(tab, [("Jun", "Dev")])
+  tab.visit("/?party=tea&seed=3")
+  tab.click("Lola")
+  tab.click("Leave the party")
+  tab
+}
+
+const three_teas: List<Text> = [
+  "Afternoon tea 0 turns with 0 of 4 couples",
+  "Afternoon tea 1 turn with 1 of 4 couples",
+  "Afternoon tea 6 turns, forgot once",
+]
+
+test "there's no list until an evening is kept, and looking in at a party keeps none" {
+  tab = open_tea()
+  tab.click("Leave the party")
+  expect not tab.is_visible("Your evenings")
+  tab.click("Start with tea")
+  tab.click(tab.texts(css(".place-card"))[0])
+  tab.click("Leave the party")
+  expect tab.is_visible("Your evenings")
+}
+
+test "each evening is listed, the latest first, and carrying on leads to that one" {
+  tab = open_after_three_teas()
+  expect lines(tab) == three_teas
+  tab.click("Carry on at Afternoon tea")
+  expect tab.address() == "/?party=tea&seed=3"
+}
+
+test "a line leads to its review or its garden, and only a step changes the order" {
+  tab = open_after_three_teas()
+  open_line(tab, 3)
+  expect tab.texts(css("dd")) == ["4", "1", "1"]
+  tab.click("All parties")
+  expect lines(tab) == three_teas
+
+  open_line(tab, 2)
+  expect tab.count(css(":is([data-guest=Jun], [data-guest=Dev]) .dancing")) == 2
+  wait(10s)
+  tab.back()
+  expect lines(tab) == three_teas
+
+  open_line(tab, 2)
+  tab.click("Nia")
+  tab.click("Leave the party")
+  expect lines(tab) == [three_teas[1], three_teas[0], three_teas[2]]
+}
+
+test "an introduction that was left goes on when it's opened, and its end is a step" {
+  tab = open_tea()
+  introduce(tab, "Elsa", "Otto")
+  tab.visit("/?party=supper&seed=1")
+  tab.click("Elsa")
+  tab.click("Leave the party")
+  for (time, first) in [(3s, "Garden supper"), (5s, "Afternoon tea")] {
+    open_line(tab, 2)
+    wait(time)
+    tab.click("Leave the party")
+    expect lines(tab)[0].starts_with(first)
+  }
+}
+
+test "of thirteen evenings, the one begun first isn't listed" {
+  tab = open_tea()
+  for seed in 1..=13 {
+    tab.visit("/?party=tea&seed={seed}")
+    tab.click(tab.texts(css(".place-card"))[0])
+  }
+
+  tab.click("Leave the party")
+  expect lines(tab).size == 12
+  for number in 1..=12 {
+    open_line(tab, number)
+    expect tab.address() == "/?party=tea&seed={14 - number}" and tab.count(css(".bubble")) == 1
+    tab.click("Leave the party")
+  }
+}
+
+test "the list follows another tab, and says nothing of forgetting until the end" {
+  (home, tab) = (open_tab("/"), open_tea())
+  play(tab, muddled_tea[..10])
+  expect lines(home) == ["Afternoon tea 10 turns with 3 of 4 couples"]
+  introduce(tab, "Otto", "Ada")
+  expect lines(home) == ["Afternoon tea 11 turns with 4 of 4 couples"]
+  wait(2s)
+  expect lines(home) == ["Afternoon tea 11 turns, forgot 5 times"]
+}
+
+test "an evening with no forgetting says so" {
+  tab = open_review(perfect_tea)
+  tab.click("All parties")
+  expect lines(tab) == ["Afternoon tea 5 turns, forgot nothing"]
+}
