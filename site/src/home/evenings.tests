@@ -108,3 +108,41 @@ test "an evening with no forgetting says so" {
   tab.click("All parties")
   expect lines(tab) == ["Afternoon tea 5 turns, forgot nothing"]
 }
+
+// The page wrote this before it had the list.
+const old_diary =
+  `{"entries":[{"party":"wedding","seed":1,"steps":[{"chat":0},{"chat":9},"move_on"]},`
+    + `{"party":"tea","seed":1,"steps":[{"chat":0},{"chat":2},"move_on",{"chat":1},{"chat":3},`
+    + `"move_on",{"chat":4},{"chat":6},"move_on",{"chat":5},{"chat":7},"move_on"],`
+    + `"score":{"forgotten":0,"turns":4}}],"bests":[{"party":"tea","score":{"forgotten":0,"turns":4}}]}`
+
+fn open_with_old_diary() -> BrowserTab {
+  tab = open_blank_tab()
+  tab.store(:local, "diary", old_diary)
+  tab.visit("/")
+  tab
+}
+
+test "evenings that an earlier version saved are listed" {
+  tab = open_with_old_diary()
+  expect lines(tab)
+    == ["The big wedding 1 turn with 1 of 9 couples", "Afternoon tea 4 turns, forgot nothing"]
+  open_line(tab, 2)
+  expect tab.texts(css("dd")) == ["4", "0", "0"]
+}
+
+test "a line leads back to an evening with any seed" {
+  address = "/?party=supper&seed={each(0, -7, Int.max_value(), -Int.max_value())}"
+  tab = open_muted(address)
+  tab.click(tab.texts(css(".place-card"))[0])
+  tab.visit("/")
+  open_line(tab, 1)
+  expect tab.address() == address and tab.count(css(".bubble")) == 1
+}
+
+test "the list fits a window 320 wide" {
+  set_time_limit(5m)
+  tab = open_with_old_diary()
+  tab.resize(320, 568)
+  expect lines(tab).size == 2 and not tab.overflows_horizontally(css("html, .evening a"))
+}
