@@ -97,17 +97,27 @@ forgetting.** Her code is given the record of turns, and never the guest list.
 - Only tested: the clock is given the time that was really watched, so the walk waits while the tab
   is hidden or the help is open, and starts again after a reload. The two are drawn walking the
   whole way, with both faces in sight.
-- Two things move guests at once, and are tested too. Turning a phone on its side rearranges the
-  tables to fit, and everyone keeps their chair. A second tab at the same party catches up with the
-  swaps that were walked in the first.
+- Proved of a move of the tables: each frame takes them toward the window's arrangement by just the
+  time that it counts for, out of a second and a half. Only the supper has the same number of
+  columns in both arrangements.
+- Only tested: that the garden is drawn from that timing, so that no change of the window makes a
+  guest jump to another row or column. Random series of resizes, picks and pauses check that, frame
+  by frame. Picks and the other clocks wait, every table stays in the window, and no face passes
+  over another, though a bubble may cross one. That the dancers' glide doesn't make them lag behind
+  a move was checked by hand, since a test skips the browser's own animations.
+- Two things move guests at once during play, and are tested too. A reload takes up the window's
+  arrangement, and a second tab at the same party catches up with the swaps walked in the first.
 
 **The browser keeps your evenings.**
 - Proved: writing in the diary keeps the latest twelve, never changes or takes back a step of one
   that it keeps, and replaces a best score only with a better one at the same party.
-- Only tested: the score that's written, the browser's storage, restoring an evening from it, and
-  that a link to a new evening never leads to one that's kept. The browser has no lock, so if two
-  tabs save within a few milliseconds, one step may be lost. If they picked different guests, both
-  then show the pick that was saved.
+- Proved of "Your evenings": it's given one line for each kept evening, in the diary's order. A line
+  has the turns of the evening that its saved steps restore, with the couples if that isn't over,
+  and otherwise the number of the aunt's notes that say forgetting.
+- Only tested: a line's words and link, the score that's written, the browser's storage, restoring
+  an evening from it, and that a link to a new evening never leads to one that's kept. The browser
+  has no lock, so if two tabs save within a few milliseconds, one step may be lost. If they picked
+  different guests, both then show the pick that was saved.
 
 The proofs stop at the screen. Nothing that's drawn is proved, and nor is it that the screens hand
 the rules the right turns, seating and number of guests. Page tests play whole evenings, and compare
@@ -130,4 +140,5 @@ never panics.
 It uses Stet's look, icons, dialog, toasts, shortcuts and list keys. The ten pictures are drawn by
 hand and aren't icons, because a player has to tell them apart by color and shape at a glance. The
 scarf isn't widgets/tabs, since each stripe has its own color and the row wraps, and the waiting
-chart isn't extra/data_table, since it's a drawing with nothing to sort or filter.
+chart isn't extra/data_table, since it's a drawing with nothing to sort or filter. Nor is
+"Your evenings", which is at most twelve links in a fixed order, with no columns in common.

@@ -118,10 +118,13 @@ test "pictures stay with their guests during a move, and then have the rest of t
 
   // A pick would otherwise end the introduction.
   tab.press("h")
-  expect_move_to_take(1500ms, tab)
+  their_bubbles = css(":is([data-guest=Elsa], [data-guest=Otto]) .bubble")
+  wait(750ms)
+  expect tab.count(their_bubbles) == 2
+  expect_move_to_take(750ms, tab)
   expect headline(tab) == "Elsa and Otto discuss the weather."
   wait(2940ms)
-  expect tab.count(css(":is([data-guest=Elsa], [data-guest=Otto]) .bubble")) == 2
+  expect tab.count(their_bubbles) == 2
   wait(100ms)
   expect tab.count(css(".bubble")) == 0
 }
