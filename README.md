@@ -34,7 +34,8 @@ move is no turn. The supper's tables keep their rows and columns, so they need n
 was last seen in the other one.
 
 The review has a stripe for each turn, which replays the garden with all that you'd been shown by
-then. It also lists the near matches that tempted you, and charts how long each couple waited.
+then. A gold thread joins each knowable couple there, and passes behind faces and names. The review
+also lists the near matches that tempted you, and charts how long each couple waited.
 
 The address names the party, so a friend who opens it meets the same guests. The browser keeps your
 last twelve evenings, and your best at each party, which is the one with the least forgetting. Two
@@ -43,9 +44,47 @@ tabs at the same address play the same evening.
 "Your evenings", under the invitations, has a line for each one that's kept. An unfinished evening
 gives its turns and couples, and leads back into the garden. A finished one gives its turns and how
 often you forgot, and leads to its review. The evening with the latest step comes first, and opening
-one isn't a step. A step is a pick, or the end of an introduction or a swap, so an evening that you
-left in the middle of one does come first once you've watched it out. "Carry on" goes by the same
-order, and offers only the latest evening at each party.
+one isn't a step. A step is a pick, yours or Winnie's, or the end of an introduction or a swap, so
+an evening that you left in the middle of one does come first once you've watched it out. "Carry on"
+goes by the same order, and offers only the latest evening at each party, with or without Winnie.
+
+## Taking on Cousin Winnie
+
+Each invitation also offers a contest, which adds `&rival=true` to the address. The guests are the
+same as without her, and so are the swaps, which count her turns too. You go first. A match scores a
+couple and earns another turn, and a miss passes the turn. More couples wins, and equal scores draw.
+
+**How she plays.** She remembers the pictures from the last two turns at the tea, three at the
+supper and four at the wedding, whoever took them. She ranks the single guests: first those whom
+nobody has heard, by their present chairs, and then the rest, the longest unheard first. Of two who
+were last heard on the same turn, that's the one who was picked first. She starts with the
+highest-ranked guest whom she remembers along with their partner, or else with the highest-ranked of
+all. Then she picks that guest's partner if she remembers them, or else the highest-ranked other.
+
+**Watching her.** She waits one second before her first pick, and two before her second. That time
+is counted as a walk's is, and starts again after a reload. Your picks are ignored during her turns,
+until a miss of hers has shown for two seconds. The garden then says that it's your turn, and the
+miss ends as any other does. A pick that ends your own miss starts no chat. With the clock switched
+off she waits for that pick, and the caption says so.
+
+**The review** opens with the result. Her turns have a stripe and a replay, but no verdict. The
+three figures, the temptations and what was knowable cover only your turns, with her chats counting
+as heard. In place of her own number of turns, the aunt says how many of Winnie's couples you **let
+slip**, which are those that were knowable on a turn of yours. The waiting chart's gold starts on
+the first such turn. If you lost with none let slip and nothing forgotten, she puts it down to luck.
+
+**The aunt knows nothing of tactics.** Going back to a guest who has been heard is still forgetting,
+even if you did it on purpose, to show Winnie nobody new.
+
+**Keeping it.** A contest is a separate evening from the same seed played alone, and takes one of
+the twelve places. It never sets a best. Its line in "Your evenings" gives both scores, with the
+turns if it's unfinished, or else the result and your forgetting. Its "Play again" and "Invite a
+friend" lead to contests.
+
+These must always hold:
+- Winnie never peeks. Her picks depend only on where guests sit, and on chats that you were shown.
+- Each couple counts for just the one who introduced them, and you're never blamed for her turns.
+- Evenings without her, including those already saved, play and are judged as before.
 
 ## How the aunt judges
 
