@@ -1,4 +1,4 @@
-.threads { position: absolute; inset: 0; z-index: 2; overflow: visible; filter: drop-shadow(0 0 1.5px var(--ink)) }
+.threads { position: absolute; inset: 0; overflow: visible; filter: drop-shadow(0 0 1.5px var(--ink)) }
 .threads path { fill: none; stroke: var(--knowable); stroke-width: 6 }
 
 .halo, .memory, .order { position: absolute; translate: -50% }

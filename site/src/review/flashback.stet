@@ -22,12 +22,13 @@ pub view Flashback(
   live cards = known_cards(earlier, note.turn.first, people.size)
 
   <Room plan={plan}>
-    <KnittingAunt aunt={aunt_at(plan.party)} rows={earlier.size}/>
+    // The threads come first, so that they pass behind every face and name.
     <svg class="threads" viewBox="0 0 {plan.width()} {plan.height()}" aria-hidden="true">
       for at, pair in note.knowable key at {
         <path d={thread(plan.chair(chairs[pair.one]), plan.chair(chairs[pair.other]))}/>
       }
     </svg>
+    <KnittingAunt aunt={aunt_at(plan.party)} rows={earlier.size}/>
     for guest, person in people key guest {
       dancing_at = plan.dancing_at(earlier, guest)
       <Spot

@@ -119,6 +119,18 @@ test "a thread joins a knowable couple at the chairs that they've moved to" {
   expect last.starts_with("M{across(tab, "Elsa")} ")
 }
 
+// Pointing fails if anything is drawn over the target, and a halo is behind its guest's face.
+test "the threads pass behind the guests and the aunt" {
+  set_time_limit(120s)
+  tab = open_review(muddled_tea)
+  show_turn(tab, 9)
+  for name in ["Elsa", "Otto", "Parisa", "Femi"] {
+    tab.point_at(css("[data-guest={name}] .halo"), 30.0, 30.0)
+  }
+
+  expect tab.count(css(".threads ~ .spot")) == tab.count(css(".spot"))
+}
+
 test "the buttons and the arrow keys step through the turns, and stop at the ends" {
   tab = open_review(perfect_tea)
   expect tab.is_disabled("Previous turn")
