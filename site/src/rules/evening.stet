@@ -2,9 +2,10 @@
 import json { Json }
 import random { Rng }
 import ./cards { Card }
+import ./contest { player_after }
 import ./guest_list { GuestList }
 import ./party { Chair, Guest, Party }
-import ./turns { Chat, Turn, is_paired }
+import ./turns { Chat, Player, Turn, is_paired }
 
 part proofs/evening
 
@@ -20,6 +21,7 @@ pub Step is Json
 // The cards are private, so other files learn of one only from a chat, in `phase` or in `turns`.
 pub type Evening {
   pub readonly party: Party,
+  pub readonly has_rival: Bool,
   pub readonly phase: Phase,
   pub readonly turns: List<Turn>,
   pub readonly chairs: List<Chair>,
@@ -43,6 +45,8 @@ pub type Evening {
       and not is_paired(@turns[..at], turn.first.guest)
       and not is_paired(@turns[..at], turn.second.guest)
   }
+  // Each turn is put down to the player whose turn it was.
+  claim every at, turn in @turns { turn.by == player_after(@turns[..at], @has_rival) }
   // What's on show agrees with the record.
   claim if @phase is :chatting(chat) {
     is_true(chat, @guests.cards, @chairs, @turns.size + 1) and not is_paired(@turns, chat.guest)
@@ -76,14 +80,15 @@ spec fn crosses_tables(swap: Swap, party: Party, chairs: [Chair]) -> Bool {
     and party.table_of(chairs[swap.one]) != party.table_of(chairs[swap.other])
 }
 
-// The same party and seed always give the same evening.
-pub fn Evening.new(party: Party, seed: Int) -> Evening {
-  claim result.party == party and result.phase == :mingling and result.turns.is_empty()
+// The same party and seed always give the same guests, with or without Winnie.
+pub fn Evening.new(party: Party, seed: Int, has_rival: Bool = false) -> Evening {
+  claim result.party == party and result.has_rival == has_rival
+  claim result.phase == :mingling and result.turns.is_empty()
 
   var rng = random.new(seed)
   guests = GuestList.deal(party, edit rng)
   chairs = List<Chair>.filled_by(guests.cards.size, guest => guest)
-  Evening { party, phase: :mingling, turns: [], chairs, seatings: [], guests, rng }
+  Evening { party, has_rival, phase: :mingling, turns: [], chairs, seatings: [], guests, rng }
 }
 
 pub fn Evening.after(party: Party, seed: Int, steps: [Step]) -> Evening {
@@ -100,6 +105,9 @@ pub fn Evening.is_single(self, guest: Guest) -> Bool {
 
 pub fn Evening.couples(self) -> Int { @turns.count(turn => turn.is_match()) }
 
+// Who makes the next pick.
+pub fn Evening.picker(self) -> Player { player_after(@turns, @has_rival) }
+
 // From the first chat until everyone is dancing, the player has places to remember.
 pub fn Evening.is_in_play(self) -> Bool {
   @phase != :over and (@phase != :mingling or not @turns.is_empty())
@@ -110,8 +118,8 @@ pub fn Evening.advance(edit self, step: Step) -> Bool {
   claim result == (old self).allows(step)
   claim if not result { identical(self, old self) }
 
-  // Nobody's offer or wish ever changes.
-  claim @guests.cards == old @guests.cards
+  // Nobody's offer or wish ever changes, and Winnie doesn't come or go.
+  claim @guests.cards == old @guests.cards and @has_rival == old @has_rival
 
   // Guests change places only at the end of a swap that was announced, and then just those two do.
   claim if old @phase is :swapping(swap) and step == :sit_down {
@@ -151,7 +159,7 @@ pub fn Evening.advance(edit self, step: Step) -> Bool {
   match (@phase, step) {
     (:mingling, :chat(guest)) if @is_single(guest) => @phase = :chatting(@hear(guest))
     (:chatting(first), :chat(guest)) if @is_single(guest) and guest != first.guest => {
-      turn = Turn { first, second: @hear(guest) }
+      turn = Turn { by: @picker(), first, second: @hear(guest) }
       @turns.push(turn)
       @seatings.push(@chairs)
       @phase = :introduced(turn)

@@ -1,4 +1,5 @@
 import ./cards { Card }
+import ./contest { player_after }
 import ./evening { Evening }
 import ./party { Guest, Party }
 import ./turns { Chat, Turn }
@@ -19,10 +20,14 @@ pub fn sample_chat(guest: Guest, turn: Int) -> Chat {
   Chat { guest, card: sample_cards[guest], chair: guest, turn }
 }
 
-pub fn sample_turns(picks: [(Guest, Guest)]) -> List<Turn> {
+pub fn sample_turns(picks: [(Guest, Guest)], has_rival: Bool = false) -> List<Turn> {
   var turns = List<Turn>()
   for at, (first, second) in picks {
-    turns.push(Turn { first: sample_chat(first, at + 1), second: sample_chat(second, at + 1) })
+    turns.push(Turn {
+      by: player_after(turns, has_rival),
+      first: sample_chat(first, at + 1),
+      second: sample_chat(second, at + 1),
+    })
   }
 
   turns

@@ -5,8 +5,11 @@ import ./party { Chair, Guest }
 // What a guest said, where they sat at the time, and on which turn, counting from 1.
 pub data Chat { guest: Guest, card: Card, chair: Chair, turn: Int }
 
-// The player chats with two guests, and introduces them to each other.
-pub data Turn { first: Chat, second: Chat }
+// Winnie plays only in a contest.
+pub type Player = you | winnie
+
+// A player chats with two guests, and introduces them to each other.
+pub data Turn { by: Player, first: Chat, second: Chat }
 
 pub fn Turn.is_match(self) -> Bool {
   claim result == (wishes_answered(self) == 2)
