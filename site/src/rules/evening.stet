@@ -6,6 +6,7 @@ import ./contest { player_after }
 import ./guest_list { GuestList }
 import ./party { Chair, Guest, Party }
 import ./turns { Chat, Player, Turn, is_paired }
+import ./winnie { choose, is_her_pick }
 
 part proofs/evening
 
@@ -47,6 +48,16 @@ pub type Evening {
   }
   // Each turn is put down to the player whose turn it was.
   claim every at, turn in @turns { turn.by == player_after(@turns[..at], @has_rival) }
+  // Each of Winnie's picks follows from the seating and the chats that were shown before it.
+  claim every at, turn in @turns {
+    if turn.by == :winnie {
+      is_her_pick(turn.first.guest, @party, @turns[..at], @seatings[at], none)
+        and is_her_pick(turn.second.guest, @party, @turns[..at], @seatings[at], turn.first)
+    }
+  }
+  claim if @phase is :chatting(chat) and player_after(@turns, @has_rival) == :winnie {
+    is_her_pick(chat.guest, @party, @turns, @chairs, none)
+  }
   // What's on show agrees with the record.
   claim if @phase is :chatting(chat) {
     is_true(chat, @guests.cards, @chairs, @turns.size + 1) and not is_paired(@turns, chat.guest)
@@ -108,6 +119,22 @@ pub fn Evening.couples(self) -> Int { @turns.count(turn => turn.is_match()) }
 // Who makes the next pick.
 pub fn Evening.picker(self) -> Player { player_after(@turns, @has_rival) }
 
+// The guest whom Winnie is about to pick, or none if this isn't her moment.
+pub fn Evening.winnies_pick(self) -> Guest? {
+  // She's never at a loss, so a contest can't get stuck on her turn.
+  claim (result is not none) == (@picker() == :winnie and @phase is :mingling | :chatting(_))
+  claim if result is some(guest) {
+    @is_single(guest) and if @phase is :chatting(first) { first.guest != guest }
+  }
+
+  if @picker() != :winnie { return none }
+  match @phase {
+    :mingling => choose(@party, @turns, @chairs, none)
+    :chatting(first) => choose(@party, @turns, @chairs, first)
+    else => none
+  }
+}
+
 // From the first chat until everyone is dancing, the player has places to remember.
 pub fn Evening.is_in_play(self) -> Bool {
   @phase != :over and (@phase != :mingling or not @turns.is_empty())
@@ -156,6 +183,7 @@ pub fn Evening.advance(edit self, step: Step) -> Bool {
     }
   }
 
+  if step is :chat(guest) and @picker() == :winnie and @winnies_pick() != guest { return false }
   match (@phase, step) {
     (:mingling, :chat(guest)) if @is_single(guest) => @phase = :chatting(@hear(guest))
     (:chatting(first), :chat(guest)) if @is_single(guest) and guest != first.guest => {
@@ -180,6 +208,7 @@ spec fn Evening.allows(self, step: Step) -> Bool {
   match step {
     :chat(guest) => @is_single(guest)
       and (@phase == :mingling or (@phase is :chatting(first) and first.guest != guest))
+      and (@picker() == :you or @winnies_pick() == guest)
     :move_on => @phase is :introduced(_)
     :sit_down => @phase is :swapping(_)
   }

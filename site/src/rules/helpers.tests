@@ -1,3 +1,4 @@
+import random
 import ./cards { Card }
 import ./contest { player_after }
 import ./evening { Evening }
@@ -55,6 +56,21 @@ pub fn played_out(party: Party, seed: Int, picks: [u8]) -> Evening {
   }
 
   expect evening.phase == :over
+  evening
+}
+
+// Plays a whole contest. Once these picks have run out, you try guests at random.
+pub fn contest_played_out(party: Party, seed: Int, picks: [u8]) -> Evening {
+  var evening = Evening(party, seed, has_rival: true), rng = random.new(seed), next = 0
+  while evening.phase != :over {
+    if evening.winnies_pick() is some(guest) {
+      chat(edit evening, guest)
+    } else {
+      chat(edit evening, Int(picks.get(next) else u8(rng.below(256))) % party.guest_count())
+      next += 1
+    }
+  }
+
   evening
 }
 

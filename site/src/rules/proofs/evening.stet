@@ -1,4 +1,4 @@
-// The harm that a review must never do, stated of the cards that only an Evening knows.
+// The harm that a review or Winnie must never do, stated of the cards that only an Evening knows.
 part of evening
 
 import ../knowable { knowable_matches_are_certain }
@@ -39,4 +39,12 @@ pub proof fn notes_are_true_of_the_guests(evening: Evening, at: Size, note: Note
   claim if note.verdict == :unlucky {
     every pair in note.knowable { not pair.has(note.turn.first.guest) }
   }
+}
+
+// Winnie never peeks. She picks the same guest at any two evenings that look the same so far,
+// whatever cards their strangers hold, and whoever is going to change tables.
+pub proof fn winnie_never_peeks(one: Evening, other: Evening) {
+  require one.party == other.party, one.has_rival == other.has_rival
+  require one.chairs == other.chairs, one.turns == other.turns, one.phase == other.phase
+  claim one.winnies_pick() == other.winnies_pick()
 }
