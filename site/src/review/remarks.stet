@@ -5,6 +5,7 @@ import ../rules/review { Note, pair_of }
 import ../rules/turns { Chat }
 
 // `wool` is the class that colors the turn, by which of the aunt's three figures it counts toward.
+// Winnie's turns count toward none, and have a wool of their own.
 pub table Mark   | label: Str           | wool: Literal | icon: icons.Drawing {
   remembered     | "Remembered"         | "match"       | icons.heart
   worked_out     | "Worked out"         | "match"       | icons.puzzle
@@ -12,6 +13,7 @@ pub table Mark   | label: Str           | wool: Literal | icon: icons.Drawing {
   unlucky        | "Bad luck"           | "unlucky"     | icons.cloud_rain
   forgot_partner | "Forgot the partner" | "forgetting"  | icons.eraser
   asked_again    | "Asked again"        | "forgetting"  | icons.repeat
+  winnies        | "Winnie's turn"      | "winnies"     | icons.feather
 }
 
 pub fn mark(note: Note) -> Mark {
@@ -19,6 +21,7 @@ pub fn mark(note: Note) -> Mark {
   // slip.
   claim (result.wool == "forgetting") == note.verdict.is_forgetting()
   claim (result.wool == "unlucky") == (note.verdict == :unlucky)
+  claim (result.wool == "winnies") == (note.verdict == :not_judged)
 
   // A match is put down to luck only if it wasn't knowable.
   claim (result == :lucky)
@@ -30,10 +33,11 @@ pub fn mark(note: Note) -> Mark {
     :unlucky => :unlucky
     :forgot_partner(_) => :forgot_partner
     :asked_again(_) => :asked_again
+    :not_judged => :winnies
   }
 }
 
-pub fn remark(note: Note, people: [Person]) -> Text {
+pub fn remark(note: Note, people: [Person]) -> Text? {
   (first, second) = (people[note.turn.first.guest].label, people[note.turn.second.guest].label)
   match note.verdict {
     :remembered(chat) if chat.chair != note.turn.second.chair =>
@@ -49,6 +53,7 @@ pub fn remark(note: Note, people: [Person]) -> Text {
       "{first} needed {people[chat.guest].label}, {evidence(chat)}.{excuse(note, chat, people)}"
     :asked_again(chat) =>
       "You went back to {second}, {evidence(chat)}. That was never going to suit {first}."
+    :not_judged => none
   }
 }
 

@@ -69,10 +69,12 @@ view Commentary(note: Note, people: [Person], aunt: Person) {
     <p class="picks">
       "You introduced {people[note.turn.first.guest].label} to {people[note.turn.second.guest].label}."
     </p>
-    <div class="speech">
-      <Portrait person={aunt} mood={if note.turn.is_match() { :delighted } else { :calm }}/>
-      <p class="remark">{remark(note, people)}</p>
-    </div>
+    if remark(note, people) is some(words) {
+      <div class="speech">
+        <Portrait person={aunt} mood={if note.turn.is_match() { :delighted } else { :calm }}/>
+        <p class="remark">{words}</p>
+      </div>
+    }
     if note.knowable.is_empty() {
       <p class="nothing">"No match was knowable yet."</p>
     } else {

@@ -1,9 +1,10 @@
 // The aunt's review of a whole evening, made from the record of turns.
 import ./knowable { Pair, knowable_matches, lists_knowable }
-import ./turns { Turn }
+import ./turns { Player, Turn }
 import ./verdict { Verdict, is_fair, judge, recall }
 import ./party { Guest }
 
+// On one of Winnie's turns, nothing is knowable or tempting, since both are said only of you.
 pub data Note { turn: Turn, verdict: Verdict, knowable: List<Pair>, was_tempted: Bool }
 
 pub fn write_notes(turns: [Turn], guest_count: Size) -> List<Note> {
@@ -16,7 +17,10 @@ pub fn write_notes(turns: [Turn], guest_count: Size) -> List<Note> {
   List<Note>.filled_by(turns.size, at => Note {
     turn: turns[at],
     verdict: judge(turns[..at], turns[at]),
-    knowable: knowable_matches(turns[..at], turns[at].first, guest_count),
+    knowable: match turns[at].by {
+      :you => knowable_matches(turns[..at], turns[at].first, guest_count)
+      :winnie => []
+    },
     was_tempted: is_tempted(turns[..at], turns[at]),
   })
 }
@@ -24,15 +28,19 @@ pub fn write_notes(turns: [Turn], guest_count: Size) -> List<Note> {
 // All of a note follows from its own turn and the earlier ones.
 pub spec fn is_sound(note: Note, earlier: [Turn], guest_count: Int) -> Bool {
   is_fair(note.verdict, earlier, note.turn)
-    and lists_knowable(note.knowable, earlier, note.turn.first, guest_count)
     and note.was_tempted == is_tempted(earlier, note.turn)
+    and match note.turn.by {
+      :you => lists_knowable(note.knowable, earlier, note.turn.first, guest_count)
+      :winnie => note.knowable.is_empty()
+    }
 }
 
 pub data Tally { matches: Int, unlucky: Int, forgotten: Int }
 
 pub fn tally(notes: [Note]) -> Tally {
-  // Every turn is counted once.
-  claim result.matches + result.unlucky + result.forgotten == notes.size
+  // Every turn that's judged is counted once.
+  claim result.matches + result.unlucky + result.forgotten
+    == notes.count(note => note.verdict != :not_judged)
   claim result.unlucky == notes.count(note => note.verdict == :unlucky)
   claim result.forgotten == notes.count(note => note.verdict.is_forgetting())
 
@@ -42,6 +50,7 @@ pub fn tally(notes: [Note]) -> Tally {
       :remembered(_) | :first_try => counts.matches += 1
       :unlucky => counts.unlucky += 1
       :forgot_partner(_) | :asked_again(_) => counts.forgotten += 1
+      :not_judged => {}
     }
   }
 
@@ -52,9 +61,13 @@ pub fn tally(notes: [Note]) -> Tally {
 // across one at a first look is an accident.
 pub fn is_tempted(earlier: [Turn], turn: Turn) -> Bool {
   claim result
-    == (turn.is_near_match() and any seen in earlier { seen.involves(turn.second.guest) })
+    == (turn.by == :you
+      and turn.is_near_match()
+      and any seen in earlier { seen.involves(turn.second.guest) })
 
-  turn.is_near_match() and recall(earlier, chat => chat.guest == turn.second.guest) is not none
+  turn.by == :you
+    and turn.is_near_match()
+    and recall(earlier, chat => chat.guest == turn.second.guest) is not none
 }
 
 // One near match, and the turns on which it tempted the player, in order.
@@ -97,8 +110,9 @@ spec fn tempted_by(pair: Pair, turns: [Turn]) -> [Turn] {
     + if pair_of(last) == pair and is_tempted(earlier, last) { [last] } else { [] }
 }
 
-// How one couple came together. `knowable_from` is none if they were found by pure luck.
-pub data Courtship { key pair: Pair, matched_on: Int, knowable_from: Int? }
+// How one couple came together. `knowable_from` is none if they weren't knowable on any turn of
+// yours, which for a couple of your own means pure luck.
+pub data Courtship { key pair: Pair, by: Player, matched_on: Int, knowable_from: Int? }
 
 pub fn courtships(notes: [Note]) -> List<Courtship> {
   // There's one for each match, in order, and its wait starts at the first note that names the
@@ -107,6 +121,7 @@ pub fn courtships(notes: [Note]) -> List<Courtship> {
   claim result.size == matches.size
   claim every at, courtship in result {
     courtship.pair == pair_of(matches[at].turn)
+      and courtship.by == matches[at].turn.by
       and courtship.matched_on == matches[at].turn.first.turn
       and is_first_knowable(courtship.knowable_from, courtship.pair, notes)
   }
@@ -114,7 +129,12 @@ pub fn courtships(notes: [Note]) -> List<Courtship> {
   notes.filter(note => note.turn.is_match()).map(made => {
     pair = pair_of(made.turn)
     knowable: read Note? = notes.first_where(note => note.knowable.has(pair))
-    Courtship { pair, matched_on: made.turn.first.turn, knowable_from: knowable?.turn.first.turn }
+    Courtship {
+      pair,
+      by: made.turn.by,
+      matched_on: made.turn.first.turn,
+      knowable_from: knowable?.turn.first.turn,
+    }
   })
 }
 
@@ -128,6 +148,17 @@ spec fn is_first_knowable(turn: Int?, pair: Pair, notes: [Note]) -> Bool {
       and note.knowable.has(pair)
       and every before in notes[..at] { not before.knowable.has(pair) }
   }
+}
+
+// How many of Winnie's couples were knowable on a turn of yours.
+pub fn let_slip(notes: [Note]) -> Int {
+  claim result == notes.count(
+    made => made.turn.by == :winnie
+      and made.turn.is_match()
+      and any note in notes { note.knowable.has(pair_of(made.turn)) }
+  )
+
+  courtships(notes).count(it => it.by == :winnie and it.knowable_from is not none)
 }
 
 pub fn pair_of(turn: Turn) -> Pair {

@@ -10,9 +10,10 @@ pub type Verdict =
   | unlucky               // A miss with a stranger, when the right partner was a stranger too.
   | forgot_partner(Chat)  // A miss, although the right partner had been heard.
   | asked_again(Chat)     // A miss with a guest who had been heard, and so was known not to fit.
+  | not_judged            // One of Winnie's turns.
 
 pub fn Verdict.is_forgetting(self) -> Bool {
-  claim result == (self is not :remembered(_) | :first_try | :unlucky)
+  claim result == (self is not :remembered(_) | :first_try | :unlucky | :not_judged)
 
   self is :forgot_partner(_) | :asked_again(_)
 }
@@ -28,6 +29,10 @@ pub fn judge(earlier: [Turn], turn: Turn) -> Verdict {
     }
   }
 
+  // You're never blamed for one of Winnie's turns, nor let off one of your own.
+  claim (result == :not_judged) == (turn.by == :winnie)
+
+  if turn.by == :winnie { return :not_judged }
   second_before = recall(earlier, chat => chat.guest == turn.second.guest)
   if turn.is_match() {
     return if second_before is some(chat) { :remembered(chat) } else { :first_try }
@@ -48,6 +53,7 @@ pub fn recall(turns: [Turn], is_wanted: pure fn(Chat) -> Bool) -> Chat? {
 
 // When each verdict is the right one. Just one case fits any turn.
 pub spec fn is_fair(verdict: Verdict, earlier: [Turn], turn: Turn) -> Bool {
+  if turn.by == :winnie { return verdict == :not_judged }
   is_partner_known = any seen in earlier {
     seen.first.card.answers(turn.first.card) or seen.second.card.answers(turn.first.card)
   }
@@ -64,6 +70,7 @@ pub spec fn is_fair(verdict: Verdict, earlier: [Turn], turn: Turn) -> Bool {
       and not is_partner_known
       and was_shown(earlier, chat)
       and chat.guest == turn.second.guest
+    :not_judged => false
   }
 }
 

@@ -30,6 +30,14 @@ pub proof fn notes_are_true_of_the_guests(evening: Evening, at: Size, note: Note
     not note.verdict.is_forgetting()
   }
 
+  // Nor does she hold anything about one of Winnie's turns against the player.
+  claim if note.turn.by == :winnie {
+    not note.verdict.is_forgetting() and not note.was_tempted and note.knowable.is_empty()
+  }
+
+  // Without Winnie, every turn is the player's, and is judged.
+  claim if not evening.has_rival { note.turn.by == :you and note.verdict != :not_judged }
+
   // Whoever she says was forgotten is the partner, and was still there to be picked.
   claim if note.verdict is :forgot_partner(chat) {
     chat.guest == partner and not is_paired(earlier, partner)
