@@ -7,6 +7,7 @@ import ./play/pace { step_due }
 import ./play/visiting
 import ./review/screen { Review }
 import ./rules/evening { Evening }
+import ./rules/occasion { Occasion }
 import ./rules/party { Party }
 
 // No click or key can end a walk. Only the clock does, once its time is up.
@@ -19,19 +20,20 @@ claim before Evening.advance(_, step) {
 
 view Page(party: Party? = none, seed: Int? = none, edit review: Bool = false) at "/" {
   if party is some(chosen) and seed is some(number) {
-    <Visit key="{chosen.name} {number}" party={chosen} seed={number} wants_review={edit @review}/>
+    occasion = Occasion { party: chosen, seed: number, has_rival: false }
+    <Visit key={occasion} occasion={occasion} wants_review={edit @review}/>
   } else {
     <Home/>
   }
   <toasts.ToastList/>
 }
 
-view Visit(party: Party, seed: Int, edit wants_review: Bool) {
-  live stay = visiting.visit(party, seed)
+view Visit(occasion: Occasion, edit wants_review: Bool) {
+  live stay = visiting.visit(occasion)
 
-  <title>"{title(party)} · The Aunts Remember Everyone"</title>
+  <title>"{title(occasion.party)} · The Aunts Remember Everyone"</title>
   if @wants_review and @stay.evening.phase == :over {
-    <Review evening={@stay.evening} people={@stay.people} seed={seed}/>
+    <Review evening={@stay.evening} people={@stay.people} occasion={occasion}/>
   } else {
     <Garden visit={@stay} on.review={@wants_review = true}/>
   }

@@ -1,15 +1,18 @@
 // The address of an evening that the player hasn't begun, for a link to lead to.
-import ./occasions
+import ./occasions { address }
+import ./rules/occasion { Occasion }
 import ./rules/party { Party }
 import ./saved
 
 pub helper new_evening(party: Party) {
   var seed = fresh_seed()
-  pub live address = occasions.address(party, @seed)
+  pub live alone = address(Occasion { party, seed: @seed, has_rival: false })
+  pub live contest = address(Occasion { party, seed: @seed, has_rival: true })
 
   // A link that's opened in another tab stays on this screen, and needs somewhere new to lead.
+  // Both kinds of evening have the same guests, so either uses up the seed.
   task move_past_begun_evenings {
-    run while not saved.diary.steps(party, @seed).is_empty()
+    run while saved.diary.entries.any(entry => entry.party == party and entry.seed == @seed)
     restart on @seed
 
     @seed = fresh_seed()

@@ -13,7 +13,7 @@ pub view Evenings() {
     <section aria-labelledby="evenings">
       <h2 id="evenings">"Your evenings"</h2>
       <ol>
-        for line in @lines key (line.party, line.seed) { <EveningLine line={line}/> }
+        for line in @lines { <EveningLine line={line}/> }
       </ol>
     </section>
   }
@@ -22,19 +22,11 @@ pub view Evenings() {
 view EveningLine(line: Line) {
   live is_finished = line.standing is :finished(_)
 
-  <li class="evening at-{line.party.name}">
-    <a
-      href={
-        if @is_finished {
-          review_address(line.party, line.seed)
-        } else {
-          address(line.party, line.seed)
-        }
-      }
-    >
-      <Portrait person={aunt_at(line.party)}/>
+  <li class="evening at-{line.occasion.party.name}">
+    <a href={if @is_finished { review_address(line.occasion) } else { address(line.occasion) }}>
+      <Portrait person={aunt_at(line.occasion.party)}/>
       <div>
-        <h3>{title(line.party)}</h3>
+        <h3>{title(line.occasion.party)}</h3>
         <p>{describe(line)}</p>
       </div>
       <Icon name={icons.chevron_right}/>
@@ -44,8 +36,7 @@ view EveningLine(line: Line) {
 
 fn describe(line: Line) -> Text {
   match line.standing {
-    :unfinished(turns, couples) =>
-      "{turns.with_noun("turn", "turns")} with {couples} of {line.party.guest_count() / 2} couples"
+    :unfinished(turns, couples) => "{turns.with_noun("turn", "turns")} with {couples} of {line.occasion.party.guest_count() / 2} couples"
     :finished(score) => "{score.turns} turns, forgot {lapses(score.forgotten)}"
   }
 }

@@ -35,18 +35,14 @@ view Invitation(party: Party) {
     </div>
     <div class="choices">
       if saved.diary.unfinished(party) is some(begun) {
-        <a
-          class="button primary"
-          href={address(party, begun)}
-          aria-label="Carry on at {title(party)}"
-        >
+        <a class="button primary" href={address(begun)} aria-label="Carry on at {title(party)}">
           "Carry on"
         </a>
-        <a class="button" href={@fresh.address} aria-label="Start over at {title(party)}">
+        <a class="button" href={@fresh.alone} aria-label="Start over at {title(party)}">
           "Start over"
         </a>
       } else {
-        <a class="button primary" href={@fresh.address}>{welcome(party)}</a>
+        <a class="button primary" href={@fresh.alone}>{welcome(party)}</a>
       }
     </div>
   </li>

@@ -3,7 +3,8 @@ import ../art/people { cast }
 import ../room/floor_plan { FloorPlan, is_rearranged }
 import ../rules/diary { Entry }
 import ../rules/evening { Evening, Step }
-import ../rules/party { Guest, Party }
+import ../rules/occasion { Occasion }
+import ../rules/party { Guest }
 import ../rules/standing { score }
 import ../saved
 import ../viewport
@@ -16,12 +17,12 @@ import ./tunes { tune }
 // An introduction can't be cut shorter than this, so a double click doesn't hide it unseen.
 const shortest_look = 500ms
 
-pub helper visit(party: Party, seed: Int) {
-  live saved_steps = saved.diary.steps(party, seed)
+pub helper visit(occasion: Occasion) {
+  live saved_steps = saved.diary.steps(occasion)
   var steps = @saved_steps
-  pub var evening = Evening.after(party, seed, @steps)
+  pub var evening = Evening.after(occasion, @steps)
   pub var is_paused = false
-  pub live people = cast(party.guest_count(), seed)
+  pub live people = cast(occasion.party.guest_count(), occasion.seed)
 
   // How long the present phase has been in view.
   var watched = 0s
@@ -34,12 +35,12 @@ pub helper visit(party: Party, seed: Int) {
 
   // The garden is drawn from where the tables are, which may lag behind the window's shape.
   var tables = tables_for(viewport.shape)
-  pub live plan = FloorPlan { party, wideness: share(@tables, moving_time) }
+  pub live plan = FloorPlan { party: occasion.party, wideness: share(@tables, moving_time) }
   pub live are_tables_moving = @tables != tables_for(viewport.shape)
 
   // There's no need to show a move if nobody changes rows, or there are no places to remember.
   task rearrange_at_once {
-    run while not (is_rearranged(party) and @evening.is_in_play())
+    run while not (is_rearranged(occasion.party) and @evening.is_in_play())
     restart on viewport.shape
 
     @tables = tables_for(viewport.shape)
@@ -74,7 +75,7 @@ pub helper visit(party: Party, seed: Int) {
 
     if @steps.starts_with(@saved_steps) { return }
     @steps = @saved_steps
-    @evening = Evening.after(party, seed, @steps)
+    @evening = Evening.after(occasion, @steps)
     @watched = 0s
   }
 
@@ -91,7 +92,8 @@ pub helper visit(party: Party, seed: Int) {
     if not @evening.advance(step) { return }
     @watched = 0s
     @steps.push(step)
-    saved.write(Entry { party, seed, steps: @steps, score: score(@evening) })
+    Occasion { party, seed, has_rival } = occasion
+    saved.write(Entry { party, seed, has_rival, steps: @steps, score: score(@evening) })
     if not saved.settings.is_muted { chimes.play(tune(@evening.phase)) }
   }
 }

@@ -4,23 +4,25 @@ import icons { Icon }
 import widgets/toasts
 import ../new_evening { new_evening }
 import ../occasions { address }
-import ../rules/party { Party }
+import ../rules/occasion { Occasion }
 
-pub view Farewell(party: Party, seed: Int) {
-  live fresh = new_evening(party)
+pub view Farewell(occasion: Occasion) {
+  live fresh = new_evening(occasion.party)
 
   <nav aria-label="What next">
-    <a class="button primary" href={@fresh.address}>"Play again"</a>
+    <a class="button primary" href={if occasion.has_rival { @fresh.contest } else { @fresh.alone }}>
+      "Play again"
+    </a>
     <a class="button" href="?">"All parties"</a>
-    <button on.click={await copy_invitation(party, seed)}>
+    <button on.click={await copy_invitation(occasion)}>
       <Icon name={icons.link}/>"Invite a friend"
     </button>
   </nav>
 }
 
-fn copy_invitation(party: Party, seed: Int) {
+fn copy_invitation(occasion: Occasion) {
   (path, _) = Window.address().cut('?')
-  link = "{window.origin}{path}{address(party, seed)}"
+  link = "{window.origin}{path}{address(occasion)}"
   if await Clipboard.write(link) {
     toasts.show("Link copied. Your friend will meet the same guests.", kind: :success)
   } else {

@@ -2,6 +2,7 @@
 import ../art/people { Person }
 import ../occasions { aunt_at }
 import ../rules/evening { Evening }
+import ../rules/occasion { Occasion }
 import ../rules/par { par }
 import ../rules/review { courtships, tally, temptations, write_notes }
 import ./summary { Summary }
@@ -10,13 +11,13 @@ import ./near_matches { Temptations }
 import ./turn_by_turn { TurnByTurn }
 import ./waiting { Waiting }
 
-pub view Review(evening: Evening, people: [Person], seed: Int) {
+pub view Review(evening: Evening, people: [Person], occasion: Occasion) {
   live notes = write_notes(evening.turns, people.size)
 
   <main class="review at-{evening.party.name}" on.mount={Window.focus("review")}>
     <div class="top">
       <Summary aunt={aunt_at(evening.party)} tally={tally(@notes)} par={par(evening.turns)}/>
-      <Farewell party={evening.party} seed={seed}/>
+      <Farewell occasion={occasion}/>
     </div>
     <TurnByTurn evening={evening} people={people} notes={@notes}/>
     <Temptations temptations={temptations(evening.turns)} people={people}/>

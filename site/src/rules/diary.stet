@@ -1,13 +1,26 @@
 // What the browser keeps between visits: the latest evenings, and the best result at each party.
 import json { Json }
 import ./evening { Step }
+import ./occasion { Occasion }
 import ./party { Party }
 
 const evenings_kept = 12
 
 // An evening is kept as the steps that were taken. Taking them again restores it, and the rules
 // refuse any that a damaged copy shouldn't have.
-pub data Entry { party: Party, seed: Int, steps: List<Step>, score: Score? }
+pub data Entry {
+  party: Party,
+  seed: Int,
+  has_rival: Bool = false,
+  steps: List<Step>,
+  score: Score?,
+}
+
+pub fn Entry.occasion(self) -> Occasion {
+  claim result.party == @party and result.seed == @seed and result.has_rival == @has_rival
+
+  Occasion { party: @party, seed: @seed, has_rival: @has_rival }
+}
 
 // A score belongs to a finished evening.
 pub data Score { forgotten: Int, turns: Int }
@@ -22,34 +35,33 @@ pub fn Diary.new() -> Diary { Diary {} }
 
 pub fn Diary.write(edit self, take entry: Entry) {
   // No step that was saved is ever taken back or changed, whichever tab is writing.
-  claim @steps(entry.party, entry.seed).starts_with((old self).steps(entry.party, entry.seed))
+  claim @steps(entry.occasion()).starts_with((old self).steps(entry.occasion()))
 
   // An evening is saved just when it carries on from the steps that are there.
-  spec is_behind = not old entry.steps.starts_with(@steps(entry.party, entry.seed))
-  claim if is_behind {
-    identical(self, old self)
-  } else {
-    @steps(entry.party, entry.seed) == entry.steps
-  }
+  spec is_behind = not old entry.steps.starts_with(@steps(entry.occasion()))
+  claim if is_behind { identical(self, old self) } else { @steps(entry.occasion()) == entry.steps }
 
   // It's the oldest evening that makes way, and only for a thirteenth.
-  spec others = old @entries.filter(other => other.party != entry.party or other.seed != entry.seed)
+  spec others = old @entries.filter(other => other.occasion() != entry.occasion())
   claim is_behind or @entries == [entry] + others[..min(others.size, 11)]
 
-  // A best score gives way only to a better one at the same party.
-  claim is_behind or @best(entry.party) == better((old self).best(entry.party), entry.score)
+  // A best score gives way only to a better one at the same party, and never to a contest's.
+  claim is_behind
+    or entry.has_rival
+    or @best(entry.party) == better((old self).best(entry.party), entry.score)
+  claim if entry.has_rival { @bests == old @bests }
   claim every other: Party {
     other == entry.party or @best(other) == (old self).best(other)
   }
 
   party = entry.party
-  if not entry.steps.starts_with(@steps(party, entry.seed)) { return }
-  if entry.score is some(score) and @is_beaten_by(party, score) {
+  if not entry.steps.starts_with(@steps(entry.occasion())) { return }
+  if not entry.has_rival and entry.score is some(score) and @is_beaten_by(party, score) {
     @bests.retain(best => best.party != party)
     @bests.push(Best { party, score })
   }
 
-  @entries.retain(other => other.party != party or other.seed != entry.seed)
+  @entries.retain(other => other.occasion() != entry.occasion())
   @entries.insert(0, entry)
   @entries.truncate(evenings_kept)
 }
@@ -73,13 +85,13 @@ pub fn Diary.best(self, party: Party) -> Score? {
   @bests.first_where(best => best.party == party)?.score
 }
 
-pub fn Diary.steps(self, party: Party, seed: Int) -> List<Step> {
-  entry = @entries.first_where(entry => entry.party == party and entry.seed == seed) else return []
+pub fn Diary.steps(self, occasion: Occasion) -> List<Step> {
+  entry = @entries.first_where(entry => entry.occasion() == occasion) else return []
   entry.steps
 }
 
-// The seed of the latest evening at this party, if the player left before the end.
-pub fn Diary.unfinished(self, party: Party) -> Int? {
+// The latest evening at this party, of either kind, if the player left before the end.
+pub fn Diary.unfinished(self, party: Party) -> Occasion? {
   latest = try @entries.first_where(entry => entry.party == party)
-  if latest.score is none { latest.seed } else { none }
+  if latest.score is none { latest.occasion() } else { none }
 }

@@ -17,7 +17,7 @@ test "the best evening has the least forgetting, and then the fewest turns" {
 test "only the latest evening at a party is offered to carry on" {
   var diary = Diary()
   for entry in [begun(:tea, 1), begun(:tea, 2), begun(:supper, 3)] { diary.write(entry) }
-  expect Party.all.map(party => diary.unfinished(party)) == [2, 3, none]
+  expect Party.all.map(party => diary.unfinished(party)?.seed) == [2, 3, none]
   diary.write(finished(0, 4))
   expect diary.unfinished(:tea) is none
 }
@@ -27,7 +27,28 @@ test "the thirteenth evening pushes out the oldest, but not its score" {
   diary.write(finished(0, 4))
   for seed in 1..=11 { diary.write(begun(:supper, seed)) }
   diary.write(begun(:supper, 11))
-  expect diary.steps(:tea, 4) == [:chat(0)]
+  expect diary.steps(finished(0, 4).occasion()) == [:chat(0)]
   diary.write(begun(:supper, 12))
-  expect diary.steps(:tea, 4) == [] and diary.best(:tea) is not none
+  expect diary.steps(finished(0, 4).occasion()) == [] and diary.best(:tea) is not none
+}
+
+test "a contest has a place of its own beside the same seed played alone, and sets no best" {
+  var diary = Diary()
+  (alone, contest) =
+    (begun(:tea, 4), Entry { ..finished(0, 4), has_rival: true, steps: [:chat(1)] })
+  for entry in [alone, contest] { diary.write(entry) }
+  expect diary.entries == [contest, alone] and diary.best(:tea) is none
+  expect diary.steps(alone.occasion()) == [:chat(0)]
+}
+
+test "the latest evening at a party is the one to carry on, whichever kind it is" {
+  var diary = Diary()
+  (alone, contest) = (begun(:tea, 1), Entry { ..begun(:tea, 1), has_rival: true })
+  for entry in [alone, contest, alone] {
+    diary.write(entry)
+    expect diary.unfinished(:tea) == entry.occasion()
+  }
+
+  diary.write(Entry { ..finished(0, 4), has_rival: true })
+  expect diary.unfinished(:tea) is none
 }

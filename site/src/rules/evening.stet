@@ -4,6 +4,7 @@ import random { Rng }
 import ./cards { Card }
 import ./contest { player_after }
 import ./guest_list { GuestList }
+import ./occasion { Occasion }
 import ./party { Chair, Guest, Party }
 import ./turns { Chat, Player, Turn, is_paired }
 import ./winnie { choose, is_her_pick }
@@ -102,8 +103,8 @@ pub fn Evening.new(party: Party, seed: Int, has_rival: Bool = false) -> Evening 
   Evening { party, has_rival, phase: :mingling, turns: [], chairs, seatings: [], guests, rng }
 }
 
-pub fn Evening.after(party: Party, seed: Int, steps: [Step]) -> Evening {
-  var evening = Evening(party, seed)
+pub fn Evening.after(occasion: Occasion, steps: [Step]) -> Evening {
+  var evening = Evening(occasion.party, occasion.seed, has_rival: occasion.has_rival)
   for step in steps { _ = evening.advance(step) }
   evening
 }

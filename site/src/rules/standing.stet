@@ -1,13 +1,14 @@
 // How far an evening has come, and a line that says so for each one in the diary.
+import ./contest { Couples, count_couples }
 import ./diary { Diary, Score }
 import ./evening { Evening }
-import ./party { Party }
+import ./occasion { Occasion }
 import ./review { tally, write_notes }
 
 // An unfinished evening has no count of forgetting to show, since the aunt is silent until the end.
 pub type Standing = unfinished(turns: Int, couples: Int) | finished(Score)
 
-pub data Line { party: Party, seed: Int, standing: Standing }
+pub data Line { key occasion: Occasion, standing: Standing, couples: Couples }
 
 // Each evening is restored as its address would restore it, so that a line can't disagree with what
 // it leads to, whatever score was saved.
@@ -15,17 +16,16 @@ pub fn list_evenings(diary: Diary) -> List<Line> {
   // Every evening that's kept has a line, in the diary's order.
   claim result.size == diary.entries.size
   claim every at, line in result {
-    line.party == diary.entries[at].party
-      and line.seed == diary.entries[at].seed
-      and describes(
-        line.standing,
-        Evening.after(line.party, line.seed, diary.steps(line.party, line.seed)),
-      )
+    evening = Evening.after(line.occasion, diary.steps(line.occasion))
+    line.occasion == diary.entries[at].occasion()
+      and describes(line.standing, evening)
+      and line.couples == count_couples(evening.turns)
   }
 
   diary.entries.map(entry => {
-    evening = Evening.after(entry.party, entry.seed, diary.steps(entry.party, entry.seed))
-    Line { party: entry.party, seed: entry.seed, standing: standing(evening) }
+    occasion = entry.occasion()
+    evening = Evening.after(occasion, diary.steps(occasion))
+    Line { occasion, standing: standing(evening), couples: count_couples(evening.turns) }
   })
 }
 

@@ -21,3 +21,13 @@ test "a line goes by the steps that the rules accept, and not by the score that 
   steps = turn(0, 1) + [Step.sit_down, :chat(99)] + turn(0, 2)
   expect standing_after(steps, score: Score { forgotten: 3, turns: 9 }) == :unfinished(2, 1)
 }
+
+test "a contest is restored with Winnie's turns as hers" {
+  var diary = Diary()
+  steps =
+    turn(0, 1) + turn(2, 0) + turn(3, 1) + turn(4, 5) + [Step.sit_down] + turn(6, 4) + turn(5, 7)
+  diary.write(Entry { party: :tea, seed: 1, has_rival: true, steps, score: none })
+  line = list_evenings(diary)[0]
+  expect line.standing == :finished(Score { forgotten: 0, turns: 6 })
+  expect line.couples == Couples { yours: 2, winnies: 2 }
+}
