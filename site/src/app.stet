@@ -18,9 +18,22 @@ claim before Evening.advance(_, step) {
   step != :sit_down or step_due returned :sit_down or Evening.new returned _
 }
 
-view Page(party: Party? = none, seed: Int? = none, edit review: Bool = false) at "/" {
+// Nor can a click or a key make one of Winnie's picks. Only the clock does, once she has waited.
+claim before Evening.advance(evening, step) {
+  step is not :chat(_)
+    or evening.picker() == :you
+    or step_due returned step
+    or Evening.new returned _
+}
+
+view Page(
+  party: Party? = none,
+  seed: Int? = none,
+  rival: Bool = false,
+  edit review: Bool = false,
+) at "/" {
   if party is some(chosen) and seed is some(number) {
-    occasion = Occasion { party: chosen, seed: number, has_rival: false }
+    occasion = Occasion { party: chosen, seed: number, has_rival: rival }
     <Visit key={occasion} occasion={occasion} wants_review={edit @review}/>
   } else {
     <Home/>

@@ -8,6 +8,10 @@ pub const tea_address = "/?party=tea&seed=1"
 
 pub fn open_tea() -> BrowserTab { open_muted(tea_address) }
 
+pub fn open_contest(party: Str = "tea") -> BrowserTab {
+  open_muted("/?party={party}&seed=1&rival=true")
+}
+
 // Sound needs a real browser, which is much slower than the simulated one.
 pub fn open_muted(address: Str) -> BrowserTab {
   tab = open_tab(address)
@@ -30,6 +34,11 @@ pub fn play(tab: BrowserTab, picks: [(Str, Str)]) {
 }
 
 pub fn headline(tab: BrowserTab) -> Text { tab.texts(css(".headline")).join("") }
+
+// The guests whose pictures are showing, in the order of their chairs.
+pub fn speakers(tab: BrowserTab) -> Text {
+  tab.texts(css(".attendee:has(.bubble) .place-card")).join(" ")
+}
 
 // The guests who aren't dancing, in the order of their chairs.
 pub fn seating(tab: BrowserTab) -> Text { tab.texts(css(".place-card")).join(" ") }

@@ -2,11 +2,16 @@
 import ../art/people { Person }
 import ../rules/cards { Thing }
 import ../rules/evening { Evening }
-import ../rules/turns { Chat, Turn }
+import ../rules/turns { Chat, Player, Turn }
 
 pub data Caption { headline: Text, detail: Text }
 
-pub fn caption(evening: Evening, people: [Person], are_tables_moving: Bool) -> Caption {
+pub fn caption(
+  evening: Evening,
+  people: [Person],
+  are_tables_moving: Bool,
+  is_unhurried: Bool,
+) -> Caption {
   if are_tables_moving {
     return Caption {
       headline: "The tables are being moved.",
@@ -19,13 +24,24 @@ pub fn caption(evening: Evening, people: [Person], are_tables_moving: Bool) -> C
       headline: "Pick a guest to chat with.",
       detail: "Everyone offers one thing, and hopes for another.",
     }
+    :mingling if evening.picker() == :winnie => Caption {
+      headline: "Winnie is looking around.",
+      detail: "You'll see whatever she's shown.",
+    }
     :mingling => Caption { headline: "Who's next?", detail: "Pick a guest to chat with." }
     :chatting(chat) => Caption {
       headline: "“{boast(chat.card.offer)} {longing(chat.card.wish)}”",
-      detail: "{summary(chat, people)} Who would suit?",
+      detail: match evening.picker() {
+        :you => "{summary(chat, people)} Who would suit?"
+        :winnie => "Winnie hears that {summary(chat, people)}"
+      },
     }
     :introduced(turn) => Caption {
-      headline: outcome(turn, people),
+      headline: if is_unhurried and turn.by == :you and evening.picker() == :winnie {
+        "{if turn.is_near_match() { "So close." } else { "No match." }} Winnie waits until you pick a guest."
+      } else {
+        outcome(turn, people)
+      },
       detail: "{summary(turn.first, people)} {summary(turn.second, people)}",
     }
     :swapping(swap) => Caption {
@@ -41,10 +57,17 @@ pub fn caption(evening: Evening, people: [Person], are_tables_moving: Bool) -> C
 
 fn outcome(turn: Turn, people: [Person]) -> Text {
   (first, second) = (people[turn.first.guest].label, people[turn.second.guest].label)
-  if turn.is_match() { return "A match! {first} and {second} are off to dance." }
-  if not turn.is_near_match() { return "{first} and {second} discuss the weather." }
+  (hit, miss, near_miss) = openings(turn.by)
+  if turn.is_match() { return "{hit}{first} and {second} are off to dance." }
+  if not turn.is_near_match() { return "{miss}{first} and {second} discuss the weather." }
   (pleased, unmoved) = turn.pleased_first()
-  "So close. {people[pleased.guest].label} is charmed, but {people[unmoved.guest].label} isn't."
+  "{near_miss}{people[pleased.guest].label} is charmed, but {people[unmoved.guest].label} isn't."
+}
+
+// How the caption starts for a match, a miss and a near match.
+table openings(by: Player) -> (Str, Str, Str) {
+  :you    => ("A match! ", "", "So close. ")
+  :winnie => ("Winnie scores! ", "Winnie misses. ", "So close, Winnie. ")
 }
 
 fn summary(chat: Chat, people: [Person]) -> Text {

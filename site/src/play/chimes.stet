@@ -8,12 +8,18 @@ const ring_seconds = 0.7
 var audio: AudioContext? = none
 
 pub fn play(pitches: [F64]) {
-  if pitches.is_empty() { return }
+  if pitches.is_empty() or is_too_soon() { return }
   if @audio is none and window.supports("AudioContext") { @audio = AudioContext() }
   context = @audio else return
   for at, pitch in pitches {
     ring(context, pitch, context.current_time + F64(at) * seconds_per_note)
   }
+}
+
+// After a reload, Winnie plays on before any click. Her notes would all sound together at the
+// first.
+fn is_too_soon() -> Bool {
+  window.supports("UserActivation") and not window.navigator.user_activation.has_been_active
 }
 
 fn ring(context: AudioContext, pitch: F64, start: F64) {

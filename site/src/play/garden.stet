@@ -74,7 +74,8 @@ view TopBar(evening: Evening, on.help) {
 }
 
 view CaptionBar(visit: visit, on.review) {
-  live words = caption(visit.evening, visit.people, visit.are_tables_moving)
+  live words =
+    caption(visit.evening, visit.people, visit.are_tables_moving, saved.settings.is_unhurried)
 
   <footer>
     <div role="status">

@@ -1,10 +1,17 @@
 // How long each phase stays in view, which step the clock takes when its time is up, and how fast
 // the tables are moved.
 import ../room/floor_plan { Shape }
-import ../rules/evening { Phase, Step }
+import ../rules/evening { Evening, Step }
+import ../rules/turns { Player }
 
 const miss_shows_for = 4s
 const match_shows_for = 1800ms
+
+const winnies_first_pick_takes = 1s
+const winnies_second_pick_takes = 2s
+
+// A miss of Winnie's can't be cut shorter than this, since she has seen its pictures too.
+const winnies_miss_holds_for = 2s
 
 // Guests who swap stand for a moment, to catch the eye, before they set off.
 pub const standing_time = 900ms
@@ -15,9 +22,11 @@ pub const moving_time = 1500ms
 // A longer gap between frames means that the page was hidden or stalled, so it's cut to this.
 const longest_frame_ms = 100
 
-// How long a phase lasts, or none if it waits for the player.
-pub fn duration(phase: Phase, is_unhurried: Bool) -> Duration? {
-  match phase {
+// How long the present phase lasts, or none if it waits for you.
+pub fn duration(evening: Evening, is_unhurried: Bool) -> Duration? {
+  match evening.phase {
+    :mingling if evening.picker() == :winnie => winnies_first_pick_takes
+    :chatting(_) if evening.picker() == :winnie => winnies_second_pick_takes
     :introduced(turn) if turn.is_match() => match_shows_for
     :introduced(_) if not is_unhurried => miss_shows_for
     :swapping(_) => standing_time + walking_time
@@ -26,7 +35,9 @@ pub fn duration(phase: Phase, is_unhurried: Bool) -> Duration? {
 }
 
 // `watched` is how long the phase has been in view.
-pub fn step_due(phase: Phase, watched: Duration, is_unhurried: Bool) -> Step? {
+pub fn step_due(evening: Evening, watched: Duration, is_unhurried: Bool) -> Step? {
+  spec phase = evening.phase
+
   // The two sit down once they've stood and then walked all the way, whatever the settings.
   claim (result == :sit_down) == (phase is :swapping(_) and watched >= 2900ms)
 
@@ -35,11 +46,37 @@ pub fn step_due(phase: Phase, watched: Duration, is_unhurried: Bool) -> Step? {
     (result == :move_on) == (watched >= 4s and not is_unhurried)
   }
 
-  // The clock never picks a guest.
-  claim result is none or result == :move_on or result == :sit_down
+  // The clock never picks a guest for you. It makes Winnie's first pick after a second, and her
+  // second after two, whatever the settings.
+  claim if result is some(:chat(guest)) {
+    evening.picker() == :winnie and evening.winnies_pick() == guest
+  }
 
-  if watched < try duration(phase, is_unhurried) { return none }
-  if phase is :swapping(_) { :sit_down } else { :move_on }
+  claim if evening.picker() == :winnie and phase is :mingling | :chatting(_) {
+    (result is some(:chat(_))) == (watched >= if phase == :mingling { 1s } else { 2s })
+  }
+
+  if watched < try duration(evening, is_unhurried) { return none }
+  match evening.phase {
+    :introduced(_) => :move_on
+    :swapping(_) => :sit_down
+    else => :chat(try evening.winnies_pick())
+  }
+}
+
+// Whose turn the garden says that it is. Your picks are ignored while it's Winnie's.
+pub fn whose_turn(evening: Evening, watched: Duration) -> Player {
+  claim if not evening.has_rival { result == :you }
+
+  // Her turn lasts until a miss of hers has shown for two seconds, and yours until its pictures go.
+  claim if evening.phase is :introduced(turn) {
+    (result == :winnie) == (turn.by == :winnie and (turn.is_match() or watched < 2s))
+  } else {
+    result == evening.picker()
+  }
+
+  :introduced(turn) = evening.phase else return evening.picker()
+  if turn.by == :winnie and watched >= winnies_miss_holds_for { evening.picker() } else { turn.by }
 }
 
 // Where the tables are is given as the time that it takes to move them there from the tall

@@ -27,7 +27,8 @@ pub helper visit(occasion: Occasion) {
   // How long the present phase has been in view.
   var watched = 0s
 
-  live duration = pace.duration(@evening.phase, saved.settings.is_unhurried)
+  live duration = pace.duration(@evening, saved.settings.is_unhurried)
+  pub live whose_turn = pace.whose_turn(@evening, @watched)
 
   // These two run between 0 and 1.
   pub live time_left = @duration.map(whole => 1.0 - share(@watched, whole))
@@ -49,7 +50,9 @@ pub helper visit(occasion: Occasion) {
   // Time is counted in frames, which a hidden tab doesn't get, so nothing happens unseen.
   task keep_time {
     run while not @is_paused
-      and (@are_tables_moving or @evening.phase is :introduced(_) | :swapping(_))
+      and (@are_tables_moving
+        or @evening.phase is :introduced(_) | :swapping(_)
+        or @duration is not none)
 
     var last_frame = await Window.next_frame()
     loop {
@@ -62,9 +65,7 @@ pub helper visit(occasion: Occasion) {
       }
 
       @watched += frame
-      if step_due(@evening.phase, @watched, saved.settings.is_unhurried) is some(step) {
-        advance(step)
-      }
+      if step_due(@evening, @watched, saved.settings.is_unhurried) is some(step) { advance(step) }
     }
   }
 
@@ -81,11 +82,12 @@ pub helper visit(occasion: Occasion) {
 
   pub fn set_paused(is_on: Bool) { @is_paused = is_on }
 
-  // A pick during an introduction ends it, and starts the next turn unless a swap comes first.
+  // A pick during an introduction ends it, and starts the next turn unless a swap comes first, or
+  // the turn passes to Winnie.
   pub fn pick(guest: Guest) {
-    if @are_tables_moving or not @evening.is_single(guest) { return }
+    if @are_tables_moving or @whose_turn == :winnie or not @evening.is_single(guest) { return }
     if @watched >= shortest_look { advance(:move_on) }
-    advance(:chat(guest))
+    if @evening.picker() == :you { advance(:chat(guest)) }
   }
 
   fn advance(step: Step) {
