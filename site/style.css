@@ -13,6 +13,7 @@
   --rule: #ead9c4;
   --unlucky: #3f76b5;
   --forgetting: #5d3a78;
+  --winnie: #12796b;
   --knowable: #f5b722;
   --radius: 0.75rem;
   --font-size: 1rem;
@@ -27,6 +28,7 @@ button.icon, .button.icon { min-width: 2.5rem }
 .match { --wool: var(--heart) }
 .unlucky { --wool: var(--unlucky) }
 .forgetting { --wool: var(--forgetting) }
+.winnies { --wool: var(--winnie) }
 
 h1, h2, h3, p, ul, ol, dl, dd, figure { margin: 0 }
 h1, h2, h3 { font-family: var(--font-heading); letter-spacing: 0 }

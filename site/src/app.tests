@@ -1,5 +1,7 @@
 import test_tabs { BoundingBox, BrowserTab, css, open_tab, wait }
-import ./helpers { introduce, open_muted, open_review, open_tea, perfect_tea, play, tea_address }
+import ./helpers {
+  introduce, open_contest, open_muted, open_review, open_tea, perfect_tea, play, tea_address,
+}
 
 with test_tabs
 
@@ -108,6 +110,50 @@ test "in any window, no control, caption or picture of the garden is cut off or 
 
   tab.visit(tea_address)
   play(tab, perfect_tea)
+  expect_whole_in_any_window(tab)
+}
+
+test "in any window, a contest's guests, Winnie, both scores and whose turn it is are in sight" {
+  set_time_limit(5m)
+  tab = open_contest(party: each("tea", "supper", "wedding"))
+
+  // Otto sits just below Winnie. The tables are moved once, for the tall windows.
+  tab.click("Otto")
+  for (width, height) in ([(667, 375)] + window_sizes).sorted_by(size => size.0 < size.1) {
+    tab.resize(width, height)
+    wait(1600ms)
+    window = BoundingBox { x: 0.0, y: 0.0, width: F64(width), height: F64(height) }
+    (winnie, guests) =
+      (tab.bounding_box(css(".winnie .head ellipse")), tab.bounding_boxes(css(".pick")))
+    panels = tab.bounding_boxes(css(".pill, footer"))
+    for box in guests + [winnie] {
+      expect is_within(box, window) and not panels.any(panel => panel.overlaps(box))
+    }
+
+    expect not tab.bounding_boxes(css(".bubble")).any(bubble => bubble.overlaps(winnie))
+    figure = tab.bounding_box(css(".winnie"))
+    expect not guests.any(guest => guest.overlaps(figure))
+    for panel in panels { expect is_within(panel, window) }
+    scoreboard = tab.bounding_box(css(".scoreboard"))
+    for words in tab.bounding_boxes(css(".scoreboard :is(span, strong)")) {
+      expect is_within(words, scoreboard)
+    }
+  }
+}
+
+test "in any window, the captions of a contest are whole" {
+  set_time_limit(5m)
+  tab = open_contest(party: "wedding")
+  tab.click("Help and settings")
+  tab.click("Keep the pictures up until my next pick")
+  tab.click("Back to the party")
+  introduce(tab, "Otto", "Ada")
+  expect tab.is_visible("So close. Winnie waits until you pick a guest.")
+  expect_whole_in_any_window(tab)
+  wait(2s)
+  tab.click("Otto")
+  wait(4s)
+  expect tab.is_visible("So close, Winnie. Elsa is charmed, but Quinn isn't.")
   expect_whole_in_any_window(tab)
 }
 

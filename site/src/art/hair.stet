@@ -89,6 +89,11 @@ pub view Headwear(person: Person) {
       />
     }
     :scarf => <path d="M25 50q-2-31 25-31t25 31q-6-18-25-20q-19 2-25 20z" fill="#9a4f9e"/>
+    :feather => {
+      <path d="M58 18q0-24 26-28q2 22-26 28z" fill="#ffd45e" stroke="#c9962f" stroke-width="1.5"/>
+      <path d="M24 31q2-23 26-23t26 23q-26-7-52 0z" fill={person.color}/>
+      <path d="M21 31q29-8 58 0" fill="none" stroke="#0b4f46" stroke-width="5"/>
+    }
     :blossom => <circle
       cx="71"
       cy="26"

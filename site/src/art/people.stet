@@ -3,7 +3,7 @@
 import random
 
 pub type Hair = short | quiff | bob | long | bun | curls | puffs | braids | balding | waves
-pub type Hat = bare | top_hat | sun_hat | beret | party_hat | turban | scarf | blossom
+pub type Hat = bare | top_hat | sun_hat | beret | party_hat | turban | scarf | blossom | feather
 pub type Detail = plain | glasses | moustache | beard | earrings | freckles
 pub type Outfit = dress | suit | stripes | shawl
 
@@ -47,12 +47,16 @@ pub table Person | label: Str | skin: Skin | hair: Hair | tint: Tint | hat: Hat 
   aunt_tilly | "Aunt Tilly" | :fair  | :waves   | :lilac  | :bare      | :glasses   | :shawl   | "#4c9a8a"
   aunt_vera  | "Aunt Vera"  | :olive | :bun     | :silver | :bare      | :glasses   | :shawl   | "#b8435c"
   aunt_zora  | "Aunt Zora"  | :deep  | :curls   | :silver | :blossom   | :glasses   | :shawl   | "#7654b8"
+  winnie     | "Winnie"     | :peach | :waves   | :ginger | :feather   | :earrings  | :dress   | "#12796b"
 }
 
 // Picks who plays each guest. It has random numbers of its own, so a face gives no hint of a card.
 pub fn cast(guest_count: Size, seed: Int) -> List<Person> {
   var rng = random.stream(seed, 1)
-  rng.sample(Person.all.filter(person => person.outfit != :shawl), guest_count)
+  rng.sample(
+    Person.all.filter(person => person.outfit != :shawl and person != :winnie),
+    guest_count,
+  )
 }
 
 test "the largest party has enough guests, and no two share an initial" (seed: Int) {

@@ -1,8 +1,10 @@
 // The words under the garden. They say what's in view now, and never hint at an earlier chat.
 import ../art/people { Person }
 import ../rules/cards { Thing }
+import ../rules/contest { count_couples }
 import ../rules/evening { Evening }
 import ../rules/turns { Chat, Player, Turn }
+import ../wording { final_score }
 
 pub data Caption { headline: Text, detail: Text }
 
@@ -50,7 +52,11 @@ pub fn caption(
     }
     :over => Caption {
       headline: "Everyone is dancing!",
-      detail: "That took {evening.turns.size} turns.",
+      detail: if evening.has_rival {
+        final_score(count_couples(evening.turns))
+      } else {
+        "That took {evening.turns.size} turns."
+      },
     }
   }
 }

@@ -22,6 +22,13 @@ h1 { padding-right: 1rem; font-size: 1.1rem }
 .tools { justify-self: end }
 .progress { gap: 0.9rem; padding: 0 1rem; font-weight: 600; font-variant-numeric: tabular-nums }
 
+.scoreboard { gap: 0 0.9rem; padding: 0 0.5rem 0 1rem; font-weight: 600; font-variant-numeric: tabular-nums }
+.scoreboard p { display: flex; align-items: center; gap: 0.9rem }
+.scoreboard .state { padding-left: 0.9rem; border-left: 1px solid var(--faded) }
+.scoreboard :is(.scores span, strong) { --side: var(--heart); color: var(--side) }
+.scoreboard :is(.scores, .state) .hers { --side: var(--winnie) }
+.scoreboard .state strong { width: 7.6em; border-radius: 1em; background: var(--side); color: #fff; font-weight: inherit; text-align: center }
+
 /* Its height is fixed, so that the guests don't shift as the words change. */
 footer {
   display: flex;
@@ -54,6 +61,12 @@ footer {
   .detail { font-size: 0.85rem }
 }
 
+/* In two lines, it's narrow enough to leave Winnie in sight. */
+@media (max-width: 48rem), (max-height: 30rem) {
+  .scoreboard { flex-direction: column; justify-content: center; padding: 0 0.45rem; border-radius: 0.9rem; font-size: 0.9rem; line-height: 1.15 }
+  .scoreboard .state { gap: 0.3rem; padding: 0; border: 0; font-size: 0.75rem; line-height: 1.25 }
+}
+
 @media (max-width: 22rem) {
   .progress { flex-direction: column; justify-content: center; gap: 0; line-height: 1.15 }
 }
@@ -62,6 +75,7 @@ footer {
   header { position: absolute; inset: 0 0 auto; padding-top: 0.3rem }
   .garden { grid-template-rows: minmax(0, 1fr) auto }
   .progress { align-self: start; min-height: 1.75rem }
+  .scoreboard { align-self: start; min-height: 2rem; font-size: 0.8rem; line-height: 1.1 }
   footer { flex-direction: row; height: 3.25rem; margin-bottom: 0.3rem }
   .headline { font-size: 1rem }
   .detail { font-size: 0.8rem }

@@ -1,13 +1,18 @@
 // The screen on which the game is played. It fills the window and never scrolls.
 import icons { Icon }
 import widgets/shortcuts
+import ../art/figure { Mood }
 import ../art/people { Person }
 import ../occasions { aunt_at, title }
 import ../room/knitting { KnittingAunt }
+import ../room/rival { Winnie }
 import ../room/room { Room }
+import ../rules/contest { count_couples }
 import ../rules/evening { Evening }
 import ../rules/party { Guest }
+import ../rules/turns { Player }
 import ../saved
+import ../wording { announce }
 import ./captions { caption }
 import ./guests { Guests }
 import ./help { Help }
@@ -24,8 +29,9 @@ pub view Garden(visit: visit, on.review) {
       if not event.repeat and @keyboard.press(event, @chats) is some(guest) { visit.pick(guest) }
     }
   >
-    <TopBar evening={visit.evening} on.help={visit.set_paused(true)}/>
+    <TopBar evening={visit.evening} whose_turn={visit.whose_turn} on.help={visit.set_paused(true)}/>
     <Room plan={visit.plan}>
+      if visit.evening.has_rival { <Winnie mood={winnies_mood(visit.evening)}/> }
       <KnittingAunt aunt={aunt_at(@party)} rows={visit.evening.turns.size}/>
       <Guests visit={visit} plan={visit.plan}/>
     </Room>
@@ -43,7 +49,15 @@ fn chat_commands(people: [Person]) -> List<shortcuts.Command<Guest>> {
   })
 }
 
-view TopBar(evening: Evening, on.help) {
+fn winnies_mood(evening: Evening) -> Mood {
+  match evening.phase {
+    :chatting(_) if evening.picker() == :winnie => :talking
+    :introduced(turn) if turn.by == :winnie => if turn.is_match() { :delighted } else { :sheepish }
+    else => :calm
+  }
+}
+
+view TopBar(evening: Evening, whose_turn: Player, on.help) {
   live is_muted = saved.settings.is_muted
 
   <header>
@@ -53,10 +67,14 @@ view TopBar(evening: Evening, on.help) {
       </a>
       <h1>{title(evening.party)}</h1>
     </div>
-    <p class="pill progress">
-      <span>{evening.turns.size.with_noun("turn", "turns")}</span>
-      <span>"{evening.couples()} of {evening.party.guest_count() / 2} couples"</span>
-    </p>
+    if evening.has_rival {
+      <Scoreboard evening={evening} whose_turn={whose_turn}/>
+    } else {
+      <p class="pill progress">
+        <span>{evening.turns.size.with_noun("turn", "turns")}</span>
+        <span>"{evening.couples()} of {evening.party.guest_count() / 2} couples"</span>
+      </p>
+    }
     <div class="pill tools">
       <button
         class="ghost icon"
@@ -71,6 +89,29 @@ view TopBar(evening: Evening, on.help) {
       </button>
     </div>
   </header>
+}
+
+view Scoreboard(evening: Evening, whose_turn: Player) {
+  live couples = count_couples(evening.turns)
+
+  <div class="pill scoreboard">
+    <p class="scores">
+      <span>"You {@couples.yours}"</span>
+      <span class="hers">"Winnie {@couples.winnies}"</span>
+    </p>
+    <p class="state">
+      <span>{evening.turns.size.with_noun("turn", "turns")}</span>
+      <strong role="status" class.hers={whose_turn == :winnie}>
+        if evening.phase == :over {
+          {announce(@couples.outcome())}
+        } else if whose_turn == :you {
+          "Your turn"
+        } else {
+          "Winnie's turn"
+        }
+      </strong>
+    </p>
+  </div>
 }
 
 view CaptionBar(visit: visit, on.review) {

@@ -83,6 +83,9 @@ pub fn FloorPlan.chair(self, chair: Chair) -> Point {
 
 pub const aunt = Point { x: 82.0, y: 108.0 }
 
+// Between the aunt and the dance floor, and far enough back that no bubble reaches her face.
+pub const winnie = Point { x: 150.0, y: 82.0 }
+
 // The left and right ends of the dance floor. A wide garden has room for a gramophone beside it.
 pub fn FloorPlan.dance_floor(self) -> (F64, F64) { (165.0, @width() - @across(12.0, 165.0)) }
 

@@ -11,6 +11,15 @@ test "every chair is in the garden, and clear of the others" (party: Party, shap
   }
 }
 
+// Winnie ranks strangers by their chairs' numbers.
+test "chairs are numbered left to right, and row by row" (party: Party, shape: Shape) {
+  plan = FloorPlan.suiting(party, shape)
+  for chair in 1..party.guest_count() {
+    (before, at) = (plan.chair(chair - 1), plan.chair(chair))
+    expect before.y < at.y or (before.y == at.y and before.x < at.x)
+  }
+}
+
 test "all the way between the arrangements, each table is in the garden, and no face is on another" {
   plan = FloorPlan {
     party: each(Party.tea, :supper, :wedding),
