@@ -33,6 +33,14 @@ pub fn play(tab: BrowserTab, picks: [(Str, Str)]) {
   }
 }
 
+// Takes each of your turns in a contest, and waits out any of Winnie's, and any swaps.
+pub fn contend(tab: BrowserTab, picks: [(Str, Str)]) {
+  for (first, second) in picks {
+    introduce(tab, first, second)
+    while headline(tab) is not "Who's next?" | "Everyone is dancing!" { wait(1s) }
+  }
+}
+
 pub fn headline(tab: BrowserTab) -> Text { tab.texts(css(".headline")).join("") }
 
 // The guests whose pictures are showing, in the order of their chairs.

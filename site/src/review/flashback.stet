@@ -5,6 +5,7 @@ import ../art/pictures { Picture }
 import ../occasions { aunt_at }
 import ../room/floor_plan { FloorPlan, Point }
 import ../room/knitting { KnittingAunt }
+import ../room/rival { Winnie }
 import ../room/room { GuestFigure, Room, Spot }
 import ../rules/cards { Card }
 import ../rules/knowable { known_cards }
@@ -14,6 +15,7 @@ import ../rules/turns { Turn }
 
 pub view Flashback(
   plan: FloorPlan,
+  has_rival: Bool,
   people: [Person],
   earlier: [Turn],
   note: Note,
@@ -28,6 +30,7 @@ pub view Flashback(
         <path d={thread(plan.chair(chairs[pair.one]), plan.chair(chairs[pair.other]))}/>
       }
     </svg>
+    if has_rival { <Winnie mood={:calm}/> }
     <KnittingAunt aunt={aunt_at(plan.party)} rows={earlier.size}/>
     for guest, person in people key guest {
       dancing_at = plan.dancing_at(earlier, guest)

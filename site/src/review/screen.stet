@@ -1,10 +1,8 @@
 // The aunt's review of a finished evening.
 import ../art/people { Person }
-import ../occasions { aunt_at }
 import ../rules/evening { Evening }
 import ../rules/occasion { Occasion }
-import ../rules/par { par }
-import ../rules/review { courtships, tally, temptations, write_notes }
+import ../rules/review { courtships, let_slip, tally, temptations, write_notes }
 import ./summary { Summary }
 import ./farewell { Farewell }
 import ./near_matches { Temptations }
@@ -16,11 +14,16 @@ pub view Review(evening: Evening, people: [Person], occasion: Occasion) {
 
   <main class="review at-{evening.party.name}" on.mount={Window.focus("review")}>
     <div class="top">
-      <Summary aunt={aunt_at(evening.party)} tally={tally(@notes)} par={par(evening.turns)}/>
+      <Summary evening={evening} tally={tally(@notes)} slipped={let_slip(@notes)}/>
       <Farewell occasion={occasion}/>
     </div>
     <TurnByTurn evening={evening} people={people} notes={@notes}/>
     <Temptations temptations={temptations(evening.turns)} people={people}/>
-    <Waiting courtships={courtships(@notes)} turns={evening.turns} people={people}/>
+    <Waiting
+      courtships={courtships(@notes)}
+      turns={evening.turns}
+      people={people}
+      has_rival={evening.has_rival}
+    />
   </main>
 }

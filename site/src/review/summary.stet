@@ -1,19 +1,36 @@
 // The top of the review: what the aunt thought of the evening, and her figures.
 import ../art/figure { Mood, Portrait }
-import ../art/people { Person }
+import ../occasions { aunt_at }
+import ../rules/contest { Couples, count_couples }
+import ../rules/evening { Evening }
+import ../rules/par { par }
 import ../rules/review { Tally }
+import ../wording { final_score }
 
-pub view Summary(aunt: Person, tally: Tally, par: Int) {
-  live turns = tally.matches + tally.unlucky + tally.forgotten
+pub view Summary(evening: Evening, tally: Tally, slipped: Int) {
+  live aunt = aunt_at(evening.party)
+  live couples = count_couples(evening.turns)
 
   <header>
     <div class="aunt">
-      <Portrait person={aunt} mood={if tally.forgotten == 0 { Mood.delighted } else { Mood.calm }}/>
+      <Portrait
+        person={@aunt}
+        mood={if tally.forgotten == 0 { Mood.delighted } else { Mood.calm }}
+      />
     </div>
     <div>
-      <h1 id="review" tabindex="-1">"{aunt.label} puts down her knitting"</h1>
-      <p class="opinion">"“{opinion(tally)}”"</p>
-      <p class="comparison">{comparison(@turns, par)}</p>
+      <h1 id="review" tabindex="-1">
+        if evening.has_rival { <span class="result">"{final_score(@couples)} "</span> }
+        "{@aunt.label} puts down her knitting"
+      </h1>
+      <p class="opinion">"“{opinion(tally, evening.couples())}”"</p>
+      <p class="comparison">
+        if evening.has_rival {
+          {slips(slipped, @couples, tally)}
+        } else {
+          {comparison(evening.turns.size, par(evening.turns))}
+        }
+      </p>
     </div>
   </header>
   <dl>
@@ -23,13 +40,12 @@ pub view Summary(aunt: Person, tally: Tally, par: Int) {
   </dl>
 }
 
-// Only forgetting lowers her opinion. Bad luck never does.
-fn opinion(tally: Tally) -> Str {
+// Only forgetting lowers her opinion. Bad luck never does, so it's weighed against all of the
+// party's couples, and not just those that Winnie left you.
+fn opinion(tally: Tally, couples: Int) -> Str {
   if tally.forgotten == 0 { return "You didn't forget a thing. You'll make a fine aunt." }
-  if tally.forgotten * 2 <= tally.matches { return "Very nearly perfect, dear. I did say nearly." }
-  if tally.forgotten <= tally.matches * 2 {
-    return "You have a kind heart, and a memory like lace."
-  }
+  if tally.forgotten * 2 <= couples { return "Very nearly perfect, dear. I did say nearly." }
+  if tally.forgotten <= couples * 2 { return "You have a kind heart, and a memory like lace." }
 
   "Well, they all found each other in the end."
 }
@@ -42,4 +58,14 @@ fn comparison(turns: Int, par: Int) -> Text {
   }
 
   "You took {turns} turns. {hers}."
+}
+
+fn slips(slipped: Int, couples: Couples, tally: Tally) -> Text {
+  if couples.winnies == 0 { return "Winnie made no couples, so you let none slip." }
+  if slipped > 0 { return "You let {slipped} of Winnie's couples slip." }
+  if couples.outcome() == :lost and tally.forgotten == 0 {
+    return "You let none of Winnie's couples slip. It was only luck that beat you."
+  }
+
+  "You let none of Winnie's couples slip."
 }

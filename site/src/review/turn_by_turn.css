@@ -7,7 +7,7 @@ nav { display: flex; align-items: center; justify-content: space-between; margin
 h3 { font-size: 1.2rem }
 .note { display: grid; gap: 0.75rem }
 
-.verdict {
+.mark {
   display: flex;
   align-items: center;
   justify-content: center;
@@ -19,7 +19,7 @@ h3 { font-size: 1.2rem }
   font-weight: 700;
 }
 
-.picks, .nothing { color: var(--faded) }
+.picks, .outcome, .nothing { color: var(--faded) }
 .speech { display: flex; align-items: start; gap: 0.75rem }
 .speech :global(.portrait) { width: 3rem }
 .remark { font: 1.15rem / 1.35 var(--font-heading) }

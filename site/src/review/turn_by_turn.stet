@@ -19,7 +19,7 @@ pub view TurnByTurn(evening: Evening, people: [Person], notes: [Note]) {
   <section>
     <h2>"Turn by turn"</h2>
     <p class="lead">
-      "She knitted a stripe for each turn. A match was knowable on {@knowable} of them."
+      "She knitted a stripe for each turn. A match was knowable on {@knowable} of {if evening.has_rival { "yours" } else { "them" }}."
     </p>
     <Scarf notes={notes} selected={edit @selected}/>
     <div class="replay">
@@ -49,6 +49,7 @@ pub view TurnByTurn(evening: Evening, people: [Person], notes: [Note]) {
         <div class="window" style.aspect-ratio={@plan.width() / @plan.height()}>
           <Flashback
             plan={@plan}
+            has_rival={evening.has_rival}
             people={people}
             earlier={evening.turns[..@selected]}
             note={notes[@selected]}
@@ -56,7 +57,7 @@ pub view TurnByTurn(evening: Evening, people: [Person], notes: [Note]) {
           />
         </div>
         <figcaption>
-          "All that you'd been shown when you made your second pick: offers on the left, and wishes on the right."
+          "All that you'd been shown when {if notes[@selected].turn.by == :you { "you made your" } else { "Winnie made her" }} second pick: offers on the left, and wishes on the right."
         </figcaption>
       </figure>
     </div>
@@ -65,9 +66,11 @@ pub view TurnByTurn(evening: Evening, people: [Person], notes: [Note]) {
 
 view Commentary(note: Note, people: [Person], aunt: Person) {
   <div class="note" role="status">
-    <p class="verdict {mark(note).wool}"><Icon name={mark(note).icon}/>{mark(note).label}</p>
+    <p class="mark {mark(note).wool}" class.verdict={note.turn.by == :you}>
+      <Icon name={mark(note).icon}/>{mark(note).label}
+    </p>
     <p class="picks">
-      "You introduced {people[note.turn.first.guest].label} to {people[note.turn.second.guest].label}."
+      "{if note.turn.by == :you { "You" } else { "Winnie" }} introduced {people[note.turn.first.guest].label} to {people[note.turn.second.guest].label}."
     </p>
     if remark(note, people) is some(words) {
       <div class="speech">
@@ -75,7 +78,11 @@ view Commentary(note: Note, people: [Person], aunt: Person) {
         <p class="remark">{words}</p>
       </div>
     }
-    if note.knowable.is_empty() {
+    if note.turn.by == :winnie {
+      <p class="outcome">
+        if note.turn.is_match() { "They were a match." } else { "They weren't a match." }
+      </p>
+    } else if note.knowable.is_empty() {
       <p class="nothing">"No match was knowable yet."</p>
     } else {
       <ul class="knowable">

@@ -18,7 +18,7 @@ h3 { font-size: 1.05rem }
 .dot { width: min(0.7rem, 100%); aspect-ratio: 1; border-radius: 50%; box-shadow: 0 0 0 1px #3a244070 }
 .upper { grid-row: 1 }
 .lower { grid-row: 2 }
-.heart { grid-row: 1 / 3; display: flex; justify-content: center; width: 0; color: var(--heart) }
+.heart { grid-row: 1 / 3; display: flex; justify-content: center; width: 0; color: var(--wool, var(--heart)) }
 .heart :global(svg) { flex: none; width: 1.3rem; max-width: none; height: 1.3rem; fill: currentColor }
 
 @media (max-width: 44rem) {
