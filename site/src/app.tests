@@ -17,6 +17,19 @@ test "each invitation leads to its own party, and there's a way back" {
   }
 }
 
+test "each invitation also offers the same guests as a contest" {
+  tab = open_tab("/")
+  for (link, party) in [
+    ("Start with tea", "Afternoon tea"), ("Stay for supper", "Garden supper"),
+    ("Brave the wedding", "The big wedding"),
+  ] {
+    alone = tab.attribute(link, "href") else panic("no link")
+    tab.click("Take on Cousin Winnie at {party}")
+    expect tab.address() == "/{alone}&rival=true" and tab.is_visible("Your turn")
+    tab.click("Leave the party")
+  }
+}
+
 test "an address that names no real party shows the invitations" {
   for address in ["/?party=rave&seed=1", "/?party=tea", "/?party=tea&seed=soon"] {
     expect open_tab(address).is_visible("Start with tea")
@@ -42,6 +55,7 @@ test "every link to a new evening leads to one, however often it's followed" {
     ("/", "Start with tea", "Start over at Afternoon tea"),
     ("/", "Stay for supper", "Start over at Garden supper"),
     ("/", "Brave the wedding", "Start over at The big wedding"),
+    ("/", "Take on Cousin Winnie at Afternoon tea", "Take on Cousin Winnie at Afternoon tea"),
     ("{tea_address}&review=true", "Play again", "Play again"),
   )
 
@@ -222,4 +236,5 @@ test "clicking at random breaks nothing" {
   set_time_limit(5m)
   open_review(perfect_tea).run_random_steps(30)
   open_muted("/?party=supper&seed=2").run_random_steps(60)
+  open_contest().run_random_steps(40)
 }

@@ -69,6 +69,13 @@ pub const muddled_tea: [(Str, Str)] = [
   ("Otto", "Ada"),      // 11. Remembered.
 ]
 
+// Your turns in two contests at this tea.
+pub const drawn_tea: [(Str, Str)] = [("Elsa", "Otto"), ("Hugo", "Lola"), ("Parisa", "Femi")]
+
+pub const lost_tea: [(Str, Str)] = [
+  ("Elsa", "Lola"), ("Ada", "Quinn"), ("Elsa", "Quinn"), ("Femi", "Hugo"),
+]
+
 pub fn open_review(picks: [(Str, Str)]) -> BrowserTab {
   tab = open_tea()
   play(tab, picks)

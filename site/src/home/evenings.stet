@@ -2,6 +2,7 @@
 import icons { Icon }
 import ../art/figure { Portrait }
 import ../occasions { address, aunt_at, review_address, title }
+import ../rules/contest { Outcome }
 import ../rules/standing { Line, list_evenings }
 import ../saved
 import ../wording { lapses }
@@ -27,7 +28,9 @@ view EveningLine(line: Line) {
       <Portrait person={aunt_at(line.occasion.party)}/>
       <div>
         <h3>{title(line.occasion.party)}</h3>
-        <p>{describe(line)}</p>
+        <p>
+          {if line.occasion.has_rival { describe_contest(line) } else { describe(line) }}
+        </p>
       </div>
       <Icon name={icons.chevron_right}/>
     </a>
@@ -39,4 +42,19 @@ fn describe(line: Line) -> Text {
     :unfinished(turns, couples) => "{turns.with_noun("turn", "turns")} with {couples} of {line.occasion.party.guest_count() / 2} couples"
     :finished(score) => "{score.turns} turns, forgot {lapses(score.forgotten)}"
   }
+}
+
+fn describe_contest(line: Line) -> Text {
+  (yours, winnies) = (line.couples.yours, line.couples.winnies)
+  match line.standing {
+    :unfinished(turns, _) => "{turns.with_noun("turn", "turns")}, {yours.with_noun("couple", "couples")} to Winnie's {winnies}"
+    :finished(score) =>
+      "{result(line.couples.outcome())}, {yours} to {winnies}, forgot {lapses(score.forgotten)}"
+  }
+}
+
+table result(outcome: Outcome) -> Str {
+  :won  => "Won against Winnie"
+  :drew => "Drew with Winnie"
+  :lost => "Lost to Winnie"
 }

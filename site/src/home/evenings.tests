@@ -1,5 +1,8 @@
 import test_tabs { BrowserTab, css, open_blank_tab, open_tab, wait }
-import ../helpers { introduce, muddled_tea, open_muted, open_review, open_tea, perfect_tea, play }
+import ../helpers {
+  contend, drawn_tea, headline, introduce, lost_tea, muddled_tea, open_contest, open_muted,
+  open_review, open_tea, perfect_tea, play, seating,
+}
 
 with test_tabs
 
@@ -107,6 +110,66 @@ test "an evening with no forgetting says so" {
   tab = open_review(perfect_tea)
   tab.click("All parties")
   expect lines(tab) == ["Afternoon tea 5 turns, forgot nothing"]
+}
+
+test "a contest is kept apart from the same tea played alone, and sets no best" {
+  tab = open_contest()
+  contend(tab, [("Elsa", "Quinn"), ("Otto", "Ada"), ("Lola", "Hugo"), ("Parisa", "Femi")])
+  expect tab.is_visible("You win, 4 to 0.") and tab.is_visible("4 turns")
+  tab.click("Leave the party")
+  expect tab.count(css(".best")) == 0 and tab.is_visible("Start with tea")
+
+  tab.visit("/?party=tea&seed=1")
+  expect tab.count(css(".dancing")) == 0
+  tab.click("Elsa")
+  tab.click("Leave the party")
+  expect lines(tab) == [
+    "Afternoon tea 0 turns with 0 of 4 couples",
+    "Afternoon tea Won against Winnie, 4 to 0, forgot nothing",
+  ]
+  open_line(tab, 2)
+  expect tab.texts(css(".result, .comparison"))
+    == ["You win, 4 to 0.", "Winnie made no couples, so you let none slip."]
+}
+
+test "a finished contest's line gives the result and your own forgetting" {
+  (picks, words) = each(
+    (drawn_tea, "Drew with Winnie, 2 to 2, forgot nothing"),
+    (lost_tea, "Lost to Winnie, 1 to 3, forgot twice"),
+  )
+
+  tab = open_contest()
+  contend(tab, picks)
+  tab.click("Leave the party")
+  expect lines(tab) == ["Afternoon tea {words}"]
+}
+
+test "an unfinished contest's line has its turns and both scores, and it can be carried on" {
+  set_time_limit(120s)
+  tab = open_contest(party: "wedding")
+  contend(tab, [("Elsa", "Otto"), ("Femi", "Hugo"), ("Cleo", "Nia")])
+  seated = seating(tab)
+  tab.click("Leave the party")
+  expect lines(tab) == ["The big wedding 8 turns, 0 couples to Winnie's 2"]
+  tab.click("Carry on at The big wedding")
+  wait(10s)
+  expect tab.is_visible("Your turn") and tab.is_visible("8 turns") and seating(tab) == seated
+}
+
+test "each of Winnie's picks is a step, which puts her evening first" {
+  tab = open_contest()
+  introduce(tab, "Elsa", "Lola")
+  wait(4500ms)
+  tab.visit("/?party=tea&seed=1")
+  tab.click("Elsa")
+  tab.click("Leave the party")
+  for (time, first) in [(500ms, "/?party=tea&seed=1"), (1500ms, "/?party=tea&seed=1&rival=true")] {
+    open_line(tab, 2)
+    expect headline(tab) == "Winnie is looking around."
+    wait(time)
+    tab.click("Leave the party")
+    expect "/{tab.attribute("Carry on at Afternoon tea", "href") else ""}" == first
+  }
 }
 
 // The page wrote this before it had the list.

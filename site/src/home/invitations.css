@@ -3,7 +3,7 @@ ul { display: grid; grid-template-columns: repeat(auto-fit, minmax(min(17rem, 10
 
 li {
   display: grid;
-  grid-template: 1fr auto / auto 1fr;
+  grid-template: 1fr auto auto / auto 1fr;
   align-items: center;
   gap: 0.75rem 0.9rem;
   margin: 0;
@@ -18,4 +18,6 @@ h2 { font-size: 1.45rem }
 p { color: var(--faded); font-size: 0.92rem }
 .choices { grid-column: 1 / 3; display: flex; gap: 0.5rem }
 .choices a { flex: 1 }
+.challenge { grid-column: 1 / 3; margin-top: -0.25rem }
+.challenge :global(.portrait) { width: 1.75rem; height: 1.75rem }
 .best { color: var(--heart); font-size: 0.85rem; font-weight: 600 }

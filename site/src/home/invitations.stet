@@ -45,6 +45,13 @@ view Invitation(party: Party) {
         <a class="button primary" href={@fresh.alone}>{welcome(party)}</a>
       }
     </div>
+    <a
+      class="button challenge"
+      href={@fresh.contest}
+      aria-label="Take on Cousin Winnie at {title(party)}"
+    >
+      <Portrait person={:winnie}/>"Take on Cousin Winnie"
+    </a>
   </li>
 }
 

@@ -1,5 +1,5 @@
 import test_tabs { BrowserTab, css }
-import ../helpers { contend, open_contest }
+import ../helpers { contend, drawn_tea, lost_tea, open_contest }
 
 with test_tabs
 
@@ -16,12 +16,6 @@ fn introductions(tab: BrowserTab) -> List<Text> {
     tab.texts(css(".picks"))[0]
   })
 }
-
-const drawn_tea: [(Str, Str)] = [("Elsa", "Otto"), ("Hugo", "Lola"), ("Parisa", "Femi")]
-
-const lost_tea: [(Str, Str)] = [
-  ("Elsa", "Lola"), ("Ada", "Quinn"), ("Elsa", "Quinn"), ("Femi", "Hugo"),
-]
 
 test "a draw, in which Winnie's couples were never knowable on a turn of yours" {
   tab = open_review_of(drawn_tea)
