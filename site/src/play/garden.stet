@@ -36,7 +36,9 @@ pub view Garden(visit: visit, on.review) {
       <Guests visit={visit} plan={visit.plan}/>
     </Room>
     <CaptionBar visit={visit} on.review={on.review()}/>
-    if visit.is_paused { <Help on.close={visit.set_paused(false)}/> }
+    if visit.is_paused {
+      <Help has_rival={visit.evening.has_rival} on.close={visit.set_paused(false)}/>
+    }
   </main>
 }
 

@@ -3,12 +3,23 @@ import widgets/dialog { Dialog }
 import ../how_to_play { HowToPlay }
 import ../saved
 
-pub view Help(on.close) {
+pub view Help(has_rival: Bool, on.close) {
   <Dialog aria-label="How to play" on.close={on.close()}>
     <div class="stack">
       <h2>"How to play"</h2>
       <HowToPlay/>
       <p>"With a keyboard, press a guest's initial to chat with them."</p>
+      <details open={has_rival}>
+        <summary>"Taking on Cousin Winnie"</summary>
+        <div class="stack">
+          <p>
+            "In a contest, you go first. A match scores a couple and earns another turn, and a miss passes the turn. More couples wins, and equal scores draw."
+          </p>
+          <p>
+            "You see all of her chats, and she sees yours. She remembers the last two turns at the tea, three at the supper and four at the wedding."
+          </p>
+        </div>
+      </details>
       <label>
         <input
           type="checkbox"

@@ -1,5 +1,5 @@
 import test_tabs { css, wait }
-import ../helpers { across, introduce, muddled_tea, open_tea, play }
+import ../helpers { across, introduce, muddled_tea, open_contest, open_tea, play }
 
 with test_tabs
 
@@ -40,4 +40,12 @@ test "a guest's initial starts a chat, but not from inside the help" {
   tab.reload()
   for key in ["z", "ctrl+o", "e", "q"] { tab.press(key) }
   expect tab.is_visible("A match! Elsa and Quinn are off to dance.")
+}
+
+test "the help explains the contest, at once if you're in one" {
+  (contest, alone) = (open_contest(), open_tea())
+  for tab in [contest, alone] { tab.click("Help and settings") }
+  expect not alone.screen().contains("More couples wins")
+  alone.click("Taking on Cousin Winnie")
+  for tab in [contest, alone] { expect tab.screen().contains("More couples wins") }
 }
