@@ -1,5 +1,5 @@
 import test_tabs { BrowserTab, css, role, wait }
-import ../helpers { headline, introduce, open_contest, open_muted, seating }
+import ../helpers { headline, introduce, lost_tea, open_contest, open_muted, seating, speakers }
 
 with test_tabs
 
@@ -37,4 +37,87 @@ test "the garden gives each couple to whoever introduced them, and says whose tu
   wait(2s)
   expect board(tab) == "You 2, Winnie 2, 6 turns, It's a draw"
   expect tab.is_visible("It's a draw, 2 to 2.")
+}
+
+// Takes your turns, and lists the introductions and the swaps that each tab announces.
+fn watch(tabs: [BrowserTab], picks: [(Str, Str)]) -> List<List<Text>> {
+  var seen = List.filled(tabs.size, List<Text>())
+  for at, (first, second) in picks {
+    introduce(tabs[at % tabs.size], first, second)
+    while headline(tabs[0]) is not "Who's next?" | "Everyone is dancing!" {
+      wait(1s)
+      for which, tab in tabs {
+        if announcement(tab) is some(words) and seen[which].last() != words {
+          seen[which].push(words)
+        }
+      }
+    }
+  }
+
+  seen
+}
+
+fn announcement(tab: BrowserTab) -> Text? {
+  if headline(tab).ends_with("changing tables.") { return headline(tab) }
+  if tab.count(css(".bubble")) < 2 { return none }
+
+  // The caption gives the two cards in the order that they were picked.
+  names = tab.texts(css(".detail"))[0].split_text(". ").map(card => Text(card.cut(' ').0))
+  "{if headline(tab).contains("Winnie") { "Winnie" } else { "You" }}: {names.join(" ")}"
+}
+
+test "at the tea, the swaps count Winnie's turns too" {
+  set_time_limit(120s)
+  expect watch([open_contest()], lost_tea)[0] == [
+    "You: Elsa Lola", "Winnie: Otto Quinn", "You: Ada Quinn", "Winnie: Otto Ada",
+    "Elsa and Parisa are changing tables.",
+    "Winnie: Parisa Hugo", "You: Elsa Quinn", "You: Femi Hugo", "Winnie: Lola Hugo",
+    "Winnie: Parisa Femi",
+  ]
+}
+
+test "at the wedding, she remembers four turns back but not five, and goes by the present chairs" {
+  set_time_limit(120s)
+  tab = open_contest(party: "wedding")
+  expect watch([tab], [("Elsa", "Otto"), ("Femi", "Hugo"), ("Cleo", "Nia")])[0] == [
+    "You: Elsa Otto", "Winnie: Quinn Ada", "You: Femi Hugo",
+    "Parisa and Iris are changing tables.",
+    "Winnie: Lola Iris", "You: Cleo Nia", "Winnie: Jun Hugo",
+    "Rosa and Iris are changing tables.",
+    "Winnie: Rosa Femi", "Winnie: Parisa Milo",
+  ]
+  expect board(tab) == "You 0, Winnie 2, 8 turns, Your turn"
+}
+
+test "two tabs at the supper both run her clock, and show the same turns, each taken once" {
+  set_time_limit(120s)
+  tabs = [open_contest(party: "supper"), open_contest(party: "supper")]
+  tabs[1].set_frame_rate(each(10, 13))
+  for seen in watch(tabs, [("Elsa", "Otto"), ("Hugo", "Jun"), ("Elsa", "Otto")]) {
+    expect seen == [
+      "You: Elsa Otto", "Winnie: Quinn Ada", "You: Hugo Jun", "Winnie: Lola Jun",
+      "Quinn and Hugo are changing tables.",
+      "Winnie: Parisa Femi", "You: Elsa Otto", "Winnie: Parisa Elsa", "Winnie: Iris Rosa",
+      "Rosa and Hugo are changing tables.",
+    ]
+  }
+
+  for tab in tabs { expect board(tab) == "You 0, Winnie 2, 8 turns, Your turn" }
+}
+
+test "a tab that hasn't heard of her picks doesn't make them again" {
+  tab = open_contest()
+  introduce(tab, "Elsa", "Lola")
+  wait(4500ms)
+  earlier = tab.stored(:local, "diary")
+  wait(10s)
+  tab.click("Femi")
+  later = tab.stored(:local, "diary")
+  tab.store(:local, "diary", earlier)
+  tab.reload()
+  tab.store(:local, "diary", later, is_heard: false)
+  expect board(tab) == "You 0, Winnie 0, 1 turn, Winnie's turn"
+
+  wait(10s)
+  expect tab.stored(:local, "diary") == later and speakers(tab) == "Femi"
 }
