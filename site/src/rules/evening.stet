@@ -131,7 +131,11 @@ pub fn Evening.winnies_pick(self) -> Guest? {
   if @picker() != :winnie { return none }
   match @phase {
     :mingling => choose(@party, @turns, @chairs, none)
-    :chatting(first) => choose(@party, @turns, @chairs, first)
+    :chatting(first) => {
+      // There's always a second guest to pick, since the first one's partner is single too.
+      prove not is_paired(@turns, @guests.partner_of(first.guest))
+      choose(@party, @turns, @chairs, first)
+    }
     else => none
   }
 }

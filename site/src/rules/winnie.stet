@@ -4,6 +4,8 @@ import ./party { Chair, Guest, Party }
 import ./turns { Chat, Turn, is_paired }
 import ./verdict { recall }
 
+part proofs/winnie
+
 pub table turns_remembered(party: Party) -> Size {
   :tea     => 2
   :supper  => 3
@@ -17,6 +19,16 @@ pub fn choose(party: Party, turns: [Turn], chairs: [Chair], first: Chat?) -> Gue
     none => every guest in 0..chairs.size { not is_free(guest, turns, first) }
   }
 
+  prove every one in 0..chairs.size {
+    every other in 0..chairs.size {
+      if one != other and outranks(one, other, turns, chairs) {
+        (last_heard(turns, one), chairs[one]) < (last_heard(turns, other), chairs[other])
+      }
+    }
+  } by {
+    rank_follows_last_heard(one, other, turns, chairs)
+  }
+
   recent = turns[max(turns.size - turns_remembered(party), 0)..]
   List<Guest>
     .filled_by(chairs.size, guest => guest)
@@ -28,6 +40,8 @@ pub fn choose(party: Party, turns: [Turn], chairs: [Chair], first: Chat?) -> Gue
 
 // Whether she remembers the guest, and either has their partner with her or remembers them too.
 fn makes_a_match(guest: Guest, recent: [Turn], first: Chat?) -> Bool {
+  claim result == is_remembered_match(guest, recent, first)
+
   recent.any(
     turn => [turn.first, turn.second].any(
       chat => chat.guest == guest and match first {
@@ -74,7 +88,10 @@ spec fn is_promising(guest: Guest, party: Party, turns: [Turn], first: Chat?) ->
     :wedding => 4
   }
 
-  recent = turns[max(turns.size - span, 0)..]
+  is_remembered_match(guest, turns[max(turns.size - span, 0)..], first)
+}
+
+spec fn is_remembered_match(guest: Guest, recent: [Turn], first: Chat?) -> Bool {
   any turn in recent {
     (turn.first.guest == guest and is_answered(turn.first, recent, first))
       or (turn.second.guest == guest and is_answered(turn.second, recent, first))
