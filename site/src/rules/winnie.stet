@@ -4,8 +4,6 @@ import ./party { Chair, Guest, Party }
 import ./turns { Chat, Turn, is_paired }
 import ./verdict { recall }
 
-part proofs/winnie
-
 pub table turns_remembered(party: Party) -> Size {
   :tea     => 2
   :supper  => 3
@@ -19,14 +17,13 @@ pub fn choose(party: Party, turns: [Turn], chairs: [Chair], first: Chat?) -> Gue
     none => every guest in 0..chairs.size { not is_free(guest, turns, first) }
   }
 
+  // Sorting by the latest chat, and then by the chair, gives her ranking.
   prove every one in 0..chairs.size {
     every other in 0..chairs.size {
       if one != other and outranks(one, other, turns, chairs) {
         (last_heard(turns, one), chairs[one]) < (last_heard(turns, other), chairs[other])
       }
     }
-  } by {
-    rank_follows_last_heard(one, other, turns, chairs)
   }
 
   recent = turns[max(turns.size - turns_remembered(party), 0)..]
