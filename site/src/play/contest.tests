@@ -1,5 +1,7 @@
 import test_tabs { BrowserTab, css, role, wait }
-import ../helpers { headline, introduce, lost_tea, open_contest, open_muted, seating, speakers }
+import ../helpers {
+  contend, headline, introduce, lost_tea, open_contest, open_muted, seating, speakers,
+}
 
 with test_tabs
 
@@ -120,4 +122,11 @@ test "a tab that hasn't heard of her picks doesn't make them again" {
 
   wait(10s)
   expect tab.stored(:local, "diary") == later and speakers(tab) == "Femi"
+}
+
+test "a result that's not a loss isn't shown in Winnie's color, though she made the last match" {
+  tab = open_contest()
+  contend(tab, [("Elsa", "Quinn"), ("Otto", "Ada"), ("Lola", "Parisa")])
+  expect board(tab) == "You 2, Winnie 2, 5 turns, It's a draw"
+    and tab.count(css("strong.hers")) == 0
 }

@@ -95,6 +95,11 @@ view TopBar(evening: Evening, whose_turn: Player, on.help) {
 
 view Scoreboard(evening: Evening, whose_turn: Player) {
   live couples = count_couples(evening.turns)
+  live is_hers = if evening.phase == :over {
+    @couples.outcome() == :lost
+  } else {
+    whose_turn == :winnie
+  }
 
   <div class="pill scoreboard">
     <p class="scores">
@@ -103,7 +108,7 @@ view Scoreboard(evening: Evening, whose_turn: Player) {
     </p>
     <p class="state">
       <span>{evening.turns.size.with_noun("turn", "turns")}</span>
-      <strong role="status" class.hers={whose_turn == :winnie}>
+      <strong role="status" class.hers={@is_hers}>
         if evening.phase == :over {
           {announce(@couples.outcome())}
         } else if whose_turn == :you {
