@@ -81,10 +81,9 @@ the twelve places. It never sets a best. Its line in "Your evenings" gives both 
 turns if it's unfinished, or else the result and your forgetting. Its "Play again" and "Invite a
 friend" lead to contests.
 
-These must always hold:
-- Winnie never peeks. Her picks depend only on where guests sit, and on chats that you were shown.
-- Each couple counts for just the one who introduced them, and you're never blamed for her turns.
-- Evenings without her, including those already saved, play and are judged as before.
+Two things were left open, and decided here. The aunt's opinion weighs your forgetting against all
+of the party's couples, as it does when you play alone, so losing some to Winnie doesn't lower it.
+And "Start over" always begins an evening without Winnie, since her own link is just below it.
 
 ## How the aunt judges
 
@@ -104,7 +103,7 @@ The brief leaves these open, so they were decided here.
 **Every guest has exactly one partner.**
 - Proved: a deal fills every chair, and exactly one other guest's offer and wish both fit each
   guest's. Nobody's offer or wish ever changes. Any guest who isn't dancing can be picked when it's
-  time to pick, and nobody who is. The evening ends when the last couple goes to dance.
+  your time to pick, and nobody who is. The evening ends when the last couple goes to dance.
 - Only tested: everyone has near matches, any evening can be finished, and a seed goes on giving the
   same guests and swaps.
 
@@ -112,15 +111,16 @@ The brief leaves these open, so they were decided here.
 forgetting.** Her code is given the record of turns, and never the guest list.
 - Proved of the record: it grows only by the two chats of an introduction, and the seating at that
   moment. Each chat has the guest's true offer and wish, the chair that they had, and its turn.
-- Proved of each turn's note: its verdict, its knowable matches and whether it was a temptation all
-  follow the rules above, from that turn and earlier ones alone. The chat that she cites took place.
+- Proved of the note on each of your turns: its verdict, its knowable matches and whether it was a
+  temptation all follow the rules above, from that turn and earlier ones alone. The chat that she
+  cites took place.
 - Proved never to happen: she blames a turn on which the second guest and the right partner were
   both strangers; she calls a miss bad luck when the first guest's match was knowable; or she calls
   two guests knowable who aren't a couple in every deal that agrees with what had been shown.
-- Proved of the summing up: her three figures count each turn once, and a stripe is given the wool
-  of its figure. Each near match that tempted is listed once, with just those turns, the most
-  tempting first. Each match's wait starts on the first turn when it was knowable. The cards that
-  the replay is given are those of the single guests who had been heard, and no others.
+- Proved of the summing up: her three figures count each of your turns once, and a stripe is given
+  the wool of its figure. Each near match that tempted is listed once, with just those turns, the
+  most tempting first. Each match's wait starts on the first of your turns when it was knowable. The
+  cards that the replay is given are those of the single guests who had been heard, and no others.
 - Only tested: no other match could have been deduced, which is compared with a search of every
   pairing of eight guests. Her own number of turns is compared with a model that plays them out.
   Examples check her words, that she cites the latest chat, and the order of equal temptations.
@@ -147,12 +147,40 @@ forgetting.** Her code is given the record of turns, and never the guest list.
 - Two things move guests at once during play, and are tested too. A reload takes up the window's
   arrangement, and a second tab at the same party catches up with the swaps walked in the first.
 
+**Winnie never peeks.** Her picks depend only on where guests sit, and on chats that you've been
+shown too. Her code is given the seating and the record of turns, and never the guest list.
+- Proved: she makes the same pick at any two evenings that look the same so far. Each pick of hers
+  in the record is the one that her memory and ranking call for, even in a restored evening, and
+  she always has one to make on her turn.
+- Proved of the timing: the clock makes her first pick after a second of watching and her second
+  after two, and never picks for you. No click or key makes a pick for her, which assumes Stet's
+  model of a page. Her turn is held to last until a miss of hers has been watched for two seconds.
+- Only tested: that your picks don't cut her pictures short until then, and that her clock waits for
+  the help, a hidden tab and the tables, and starts again after a reload. So is it that chairs are
+  numbered left to right and row by row, and that two tabs take each of her turns once. Whole
+  contests are also compared with a plain model of her.
+
+**Each couple counts for just the one who introduced them, and you're never blamed for her turns.**
+- Proved: each turn is put down to the player whose turn it was, and each match counts once, for
+  that player. More couples wins. Her turns have no verdict, no temptation and nothing knowable. The
+  couples let slip are just those of hers that were knowable on a turn of yours.
+- Only tested: the words for the result and for a loss by luck, and that Winnie hides no guest and
+  stays in sight with the scores.
+
+**Evenings without her, including those already saved, play and are judged as before.**
+- Proved: without her, every turn is yours and is judged, so all that's proved above of your turns
+  holds of the whole evening.
+- Only tested: a diary from before the contest opens as evenings without her, and a contest has the
+  guests and the swaps of the same turns played alone. A version from before the contest would drop
+  the mark that tells one apart, so reload any tab that still runs it.
+
 **The browser keeps your evenings.**
 - Proved: writing in the diary keeps the latest twelve, never changes or takes back a step of one
-  that it keeps, and replaces a best score only with a better one at the same party.
+  that it keeps, and replaces a best score only with a better one at the same party. A contest has a
+  place of its own, and never changes a best.
 - Proved of "Your evenings": it's given one line for each kept evening, in the diary's order. A line
   has the turns of the evening that its saved steps restore, with the couples if that isn't over,
-  and otherwise the number of the aunt's notes that say forgetting.
+  and otherwise the number of the aunt's notes that say forgetting. It has each player's couples.
 - Only tested: a line's words and link, the score that's written, the browser's storage, restoring
   an evening from it, and that a link to a new evening never leads to one that's kept. The browser
   has no lock, so if two tabs save within a few milliseconds, one step may be lost. If they picked
@@ -161,17 +189,18 @@ forgetting.** Her code is given the record of turns, and never the guest list.
 The proofs stop at the screen. Nothing that's drawn is proved, and nor is it that the screens hand
 the rules the right turns, seating and number of guests. Page tests play whole evenings, and compare
 the captions, figures and drawings with answers worked out by hand, including the replay of every
-turn of a tea. They also check that the garden fits windows from 320 pixels wide or 280 high.
-The tunes are tested as lists of notes, and nobody has listened to them. No rule here rests on
-a check at run time, though indexes and sums are still guarded, since it isn't proved that the page
-never panics.
+turn of a tea. They also check that the garden fits windows from 320 pixels wide or 280 high, and
+that the replay's threads are behind the guests.
+The tunes are tested as lists of notes, and nobody has listened to them. None is played until the
+page has had a click or a key, which isn't tested. No rule here rests on a check at run time, though
+indexes and sums are still guarded, since it isn't proved that the page never panics.
 
 ## The code
 
 | In site/src | What it has |
 |-|-|
-| rules/ | The deal, the evening, the aunt's reasoning and the diary, with their claims, and no vars or views |
-| rules/proofs/ | Lemmas that what the aunt says is true of the real guests |
+| rules/ | The deal, the evening, Winnie's picks, the aunt's reasoning and the diary, with their claims, and no vars or views |
+| rules/proofs/ | Lemmas that what the aunt says is true of the real guests, and that Winnie never peeks |
 | art/ | The people and the pictures |
 | room/ | The garden and its floor plan, which all three screens draw |
 | home/, play/, review/ | The three screens. play/pace.stet has the timing |
