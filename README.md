@@ -154,7 +154,7 @@ shown too. Her code is given the seating and the record of turns, and never the 
   she always has one to make on her turn.
 - Proved of the timing: the clock makes her first pick after a second of watching and her second
   after two, and never picks for you. No click or key makes a pick for her, which assumes Stet's
-  model of a page. Her turn is held to last until a miss of hers has been watched for two seconds.
+  model of a page. Her turn lasts until a miss of hers has been watched for two seconds.
 - Only tested: that your picks don't cut her pictures short until then, and that her clock waits for
   the help, a hidden tab and the tables, and starts again after a reload. So is it that chairs are
   numbered left to right and row by row, and that two tabs take each of her turns once. Whole
