@@ -67,6 +67,16 @@ until a miss of hers has shown for two seconds. The garden then says that it's y
 miss ends as any other does. A pick that ends your own miss starts no chat. With the clock switched
 off she waits for that pick, and the caption says so.
 
+**Skipping her.** "Skip to my turn" is beside the caption while the garden says "Winnie's turn",
+except during a miss of hers. Its key is S, which does nothing at other times or under the help.
+After one press she picks without waiting, and her couples go straight to the dance floor. Their
+pictures are skipped, and count as shown. The press lasts until she misses or everyone is dancing,
+and that miss is shown and held like any other of hers.
+
+**A skip never shortens a walk or a move of the tables,** since guests change places only in full
+view. The button stays down until they've finished, and then she goes on. A press belongs to its
+window and isn't saved, so a reload during that wait calls for another.
+
 **The review** opens with the result. Her turns have a stripe and a replay, but no verdict. The
 three figures, the temptations and what was knowable cover only your turns, with her chats counting
 as heard. In place of her own number of turns, the aunt says how many of Winnie's couples you **let
@@ -81,9 +91,10 @@ the twelve places. It never sets a best. Its line in "Your evenings" gives both 
 turns if it's unfinished, or else the result and your forgetting. Its "Play again" and "Invite a
 friend" lead to contests.
 
-Two things were left open, and decided here. The aunt's opinion weighs your forgetting against all
-of the party's couples, as it does when you play alone, so losing some to Winnie doesn't lower it.
-And "Start over" always begins an evening without Winnie, since her own link is just below it.
+Two things were left open, and decided here. "Start over" always begins an evening without Winnie,
+since her own link is just below it. And the aunt's opinion weighs your forgetting against all of
+the party's couples, as it does when you play alone. But after a loss in which you let a couple
+slip, "Very nearly perfect" gives way to "You have a kind heart, and a memory like lace."
 
 ## How the aunt judges
 
