@@ -45,6 +45,7 @@ test "a loss, in which three couples were let slip" {
   expect tab.texts(css(".result")) == ["You lose, 1 to 3."]
   expect tab.texts(css("dd")) == ["1", "1", "2"]
   expect tab.texts(css(".comparison")) == ["You let 3 of Winnie's couples slip."]
+  expect tab.texts(css(".opinion")) == ["“You have a kind heart, and a memory like lace.”"]
   expect tab.is_visible("Turn 3 of 9")
     and tab.texts(css(".remark"))
       == ["Ada needed Otto, who offered stars and hoped for tea on turn 2."]

@@ -23,7 +23,7 @@ pub view Summary(evening: Evening, tally: Tally, slipped: Int) {
         if evening.has_rival { <span class="result">"{final_score(@couples)} "</span> }
         "{@aunt.label} puts down her knitting"
       </h1>
-      <p class="opinion">"“{opinion(tally, evening.couples())}”"</p>
+      <p class="opinion">"“{opinion(tally, @couples, slipped)}”"</p>
       <p class="comparison">
         if evening.has_rival {
           {slips(slipped, @couples, tally)}
@@ -40,12 +40,17 @@ pub view Summary(evening: Evening, tally: Tally, slipped: Int) {
   </dl>
 }
 
-// Only forgetting lowers her opinion. Bad luck never does, so it's weighed against all of the
-// party's couples, and not just those that Winnie left you.
-fn opinion(tally: Tally, couples: Int) -> Str {
+// Bad luck never lowers her opinion, so forgetting is weighed against all of the party's couples,
+// and not just those that Winnie left you. But a loss with a couple let slip isn't nearly perfect.
+fn opinion(tally: Tally, couples: Couples, slipped: Int) -> Str {
+  all_couples = couples.yours + couples.winnies
+  lost_with_a_slip = couples.outcome() == :lost and slipped > 0
   if tally.forgotten == 0 { return "You didn't forget a thing. You'll make a fine aunt." }
-  if tally.forgotten * 2 <= couples { return "Very nearly perfect, dear. I did say nearly." }
-  if tally.forgotten <= couples * 2 { return "You have a kind heart, and a memory like lace." }
+  if tally.forgotten * 2 <= all_couples and not lost_with_a_slip {
+    return "Very nearly perfect, dear. I did say nearly."
+  }
+
+  if tally.forgotten <= all_couples * 2 { return "You have a kind heart, and a memory like lace." }
 
   "Well, they all found each other in the end."
 }

@@ -1,8 +1,17 @@
+// How her opinion of a tea begins, on each side of each of its steps in forgetting.
+fn openings(yours: Int, slipped: Int, unlucky: Int) -> List<Text> {
+  couples = Couples { yours, winnies: 4 - yours }
+  [0, 1, 2, 3, 8, 9].map(forgotten => {
+    Text(opinion(Tally { matches: yours, unlucky, forgotten }, couples, slipped).first_bytes(8))
+  })
+}
+
+const usual_openings: List<Text> = [
+  "You didn", "Very nea", "Very nea", "You have", "You have", "Well, th",
+]
+
 test "her opinion falls with forgetting, and not with bad luck" (unlucky: u8) {
-  openings = [0, 2, 3, 8, 9].map(
-    forgotten => Text(opinion(Tally { matches: 4, unlucky, forgotten }, 4).first_bytes(8))
-  )
-  expect openings == ["You didn", "Very nea", "You have", "You have", "Well, th"]
+  expect openings(4, 0, unlucky) == usual_openings
 }
 
 test "she owns up when the player was as quick, or quicker" {
@@ -11,8 +20,13 @@ test "she owns up when the player was as quick, or quicker" {
 }
 
 test "nor does it fall with the couples that Winnie took" {
-  tally = Tally { matches: each(0..=4), unlucky: 1, forgotten: 1 }
-  expect opinion(tally, 4).starts_with("Very nearly perfect")
+  expect openings(each(0..=4), 0, 1) == usual_openings
+}
+
+test "a couple let slip takes away only her second opinion, and only after a loss" {
+  expect openings(each(2, 3), 1, 1) == usual_openings
+  expect openings(each(0, 1), each(1, 3), 1)
+    == ["You didn", "You have", "You have", "You have", "You have", "Well, th"]
 }
 
 test "she blames luck only for a loss with nothing let slip and nothing forgotten" {
