@@ -43,6 +43,9 @@ pub fn contend(tab: BrowserTab, picks: [(Str, Str)]) {
 
 pub fn headline(tab: BrowserTab) -> Text { tab.texts(css(".headline")).join("") }
 
+// A contest's scores, its turns and whose turn it is.
+pub fn board(tab: BrowserTab) -> Text { tab.texts(css(".scoreboard :is(span, strong)")).join(", ") }
+
 // The guests whose pictures are showing, in the order of their chairs.
 pub fn speakers(tab: BrowserTab) -> Text {
   tab.texts(css(".attendee:has(.bubble) .place-card")).join(" ")

@@ -1,11 +1,9 @@
 import test_tabs { BrowserTab, css, role, wait }
 import ../helpers {
-  contend, headline, introduce, lost_tea, open_contest, open_muted, seating, speakers,
+  board, contend, headline, introduce, lost_tea, open_contest, open_muted, seating, speakers,
 }
 
 with test_tabs
-
-fn board(tab: BrowserTab) -> Text { tab.texts(css(".scoreboard :is(span, strong)")).join(", ") }
 
 test "a contest has the same guests, with Winnie and the scores, and other evenings don't" {
   party = each("tea", "supper", "wedding")

@@ -21,12 +21,17 @@ import ./visiting { visit }
 pub view Garden(visit: visit, on.review) {
   var keyboard = shortcuts.Listener()
   live party = visit.evening.party
-  live chats = chat_commands(visit.people)
+  live commands = chat_commands(visit.people) + [skip_command]
 
   <main
     class="garden at-{@party.name}"
     on.keydown={
-      if not event.repeat and @keyboard.press(event, @chats) is some(guest) { visit.pick(guest) }
+      if event.repeat { return }
+      match @keyboard.press(event, @commands) {
+        some(:chat(guest)) => visit.pick(guest)
+        some(:skip) => visit.skip()
+        none => {}
+      }
     }
   >
     <TopBar evening={visit.evening} whose_turn={visit.whose_turn} on.help={visit.set_paused(true)}/>
@@ -42,10 +47,14 @@ pub view Garden(visit: visit, on.review) {
   </main>
 }
 
-// Each guest's key is their initial.
-fn chat_commands(people: [Person]) -> List<shortcuts.Command<Guest>> {
-  List.filled_by(people.size, guest => shortcuts.Command<Guest> {
-    id: guest,
+type Action = chat(Guest) | skip
+
+const skip_command = shortcuts.Command<Action> { id: :skip, label: "Skip to my turn", keys: "s" }
+
+// Each guest's key is their initial, and nobody's is S.
+fn chat_commands(people: [Person]) -> List<shortcuts.Command<Action>> {
+  List.filled_by(people.size, guest => shortcuts.Command<Action> {
+    id: :chat(guest),
     label: "Chat with {people[guest].label}",
     keys: people[guest].name.first_bytes(1),
   })
@@ -130,6 +139,16 @@ view CaptionBar(visit: visit, on.review) {
       <p class="headline">{@words.headline}</p>
       <p class="detail">{@words.detail}</p>
     </div>
+    if visit.can_skip {
+      <button
+        class="skip"
+        aria-keyshortcuts="S"
+        aria-pressed={visit.is_skipping}
+        on.click={visit.skip()}
+      >
+        {skip_command.label}
+      </button>
+    }
     if visit.evening.phase == :over {
       <button class="primary" autofocus on.click={on.review()}>
         "Hear from {aunt_at(visit.evening.party).label}"

@@ -1,8 +1,8 @@
-// How long each phase stays in view, which step the clock takes when its time is up, and how fast
-// the tables are moved.
+// How long each phase stays in view, which step the clock takes when its time is up, what a skip
+// leaves out, and how fast the tables are moved.
 import ../room/floor_plan { Shape }
 import ../rules/evening { Evening, Step }
-import ../rules/turns { Player }
+import ../rules/turns { Player, Turn }
 
 const miss_shows_for = 4s
 const match_shows_for = 1800ms
@@ -35,8 +35,16 @@ pub fn duration(evening: Evening, is_unhurried: Bool) -> Duration? {
 }
 
 // `watched` is how long the phase has been in view.
-pub fn step_due(evening: Evening, watched: Duration, is_unhurried: Bool) -> Step? {
+pub fn step_due(
+  evening: Evening,
+  watched: Duration,
+  is_unhurried: Bool,
+  is_skipping: Bool,
+) -> Step? {
   spec phase = evening.phase
+
+  // The evening never refuses the clock's step, so a skip can't get stuck on one.
+  claim if result is some(step) { evening.allows(step) }
 
   // The two sit down once they've stood and then walked all the way, whatever the settings.
   claim (result == :sit_down) == (phase is :swapping(_) and watched >= 2900ms)
@@ -46,22 +54,59 @@ pub fn step_due(evening: Evening, watched: Duration, is_unhurried: Bool) -> Step
     (result == :move_on) == (watched >= 4s and not is_unhurried)
   }
 
+  // A match shows for a little under two seconds, unless it's Winnie's and you're skipping.
+  claim if phase is :introduced(turn) and turn.is_match() {
+    (result == :move_on) == (watched >= 1800ms or (is_skipping and turn.by == :winnie))
+  }
+
   // The clock never picks a guest for you. It makes Winnie's first pick after a second, and her
-  // second after two, whatever the settings.
+  // second after two, or both at once if you're skipping.
   claim if result is some(:chat(guest)) {
     evening.picker() == :winnie and evening.winnies_pick() == guest
   }
 
   claim if evening.picker() == :winnie and phase is :mingling | :chatting(_) {
-    (result is some(:chat(_))) == (watched >= if phase == :mingling { 1s } else { 2s })
+    (result is some(:chat(_)))
+      == (is_skipping or watched >= if phase == :mingling { 1s } else { 2s })
   }
 
-  if watched < try duration(evening, is_unhurried) { return none }
+  wait = try duration(evening, is_unhurried)
+  if watched < wait and not is_left_out(evening, is_skipping) { return none }
   match evening.phase {
     :introduced(_) => :move_on
     :swapping(_) => :sit_down
     else => :chat(try evening.winnies_pick())
   }
+}
+
+// Whether "Skip to my turn" is on offer.
+pub fn can_skip(evening: Evening) -> Bool {
+  // It is while the garden says "Winnie's turn", except during a miss of hers.
+  spec is_her_miss =
+    evening.phase is :introduced(turn) and turn.by == :winnie and not turn.is_match()
+  claim every watched: Duration {
+    result
+      == (evening.phase != :over and whose_turn(evening, watched) == :winnie and not is_her_miss)
+  }
+
+  match evening.phase {
+    :over => false
+    :introduced(turn) => turn.by == :winnie and turn.is_match()
+    else => evening.picker() == :winnie
+  }
+}
+
+// Whether a press that came after these turns still holds. It goes by the record, so that it ends
+// with her miss even if that was played in another tab.
+pub fn does_skip_last(evening: Evening, pressed_after: [Turn]) -> Bool {
+  evening.turns.starts_with(pressed_after)
+    and evening.turns[pressed_after.size..].all(turn => turn.is_match())
+    and can_skip(evening)
+}
+
+// Whether the present phase goes by unseen. A walk never does.
+pub fn is_left_out(evening: Evening, is_skipping: Bool) -> Bool {
+  is_skipping and can_skip(evening) and evening.phase is not :swapping(_)
 }
 
 // Whose turn the garden says that it is. Your picks are ignored while it's Winnie's.

@@ -6,11 +6,13 @@ import ../rules/evening { Evening, Step }
 import ../rules/occasion { Occasion }
 import ../rules/party { Guest }
 import ../rules/standing { score }
+import ../rules/turns { Turn }
 import ../saved
 import ../viewport
 import ./chimes
 import ./pace {
-  frame_time, move_tables, moving_time, standing_time, step_due, tables_for, walking_time,
+  does_skip_last, frame_time, is_left_out, move_tables, moving_time, standing_time, step_due,
+  tables_for, walking_time,
 }
 import ./tunes { tune }
 
@@ -29,6 +31,11 @@ pub helper visit(occasion: Occasion) {
 
   live duration = pace.duration(@evening, saved.settings.is_unhurried)
   pub live whose_turn = pace.whose_turn(@evening, @watched)
+
+  // The turns that had been taken when "Skip to my turn" was last pressed.
+  var pressed_after: List<Turn>? = none
+  pub live can_skip = pace.can_skip(@evening)
+  pub live is_skipping = @pressed_after is some(turns) and does_skip_last(@evening, turns)
 
   // These two run between 0 and 1.
   pub live time_left = @duration.map(whole => 1.0 - share(@watched, whole))
@@ -65,7 +72,11 @@ pub helper visit(occasion: Occasion) {
       }
 
       @watched += frame
-      if step_due(@evening, @watched, saved.settings.is_unhurried) is some(step) { advance(step) }
+
+      // A skip takes several steps in one frame, so that those in between are never drawn.
+      while step_due(@evening, @watched, saved.settings.is_unhurried, @is_skipping) is some(step) {
+        advance(step)
+      }
     }
   }
 
@@ -90,10 +101,18 @@ pub helper visit(occasion: Occasion) {
     if @evening.picker() == :you { advance(:chat(guest)) }
   }
 
+  // The clock does the skipping, so a skip waits for whatever the clock does.
+  pub fn skip() {
+    if @can_skip and not @is_paused { @pressed_after = @evening.turns }
+  }
+
   fn advance(step: Step) {
     if not @evening.advance(step) { return }
     @watched = 0s
     @steps.push(step)
+
+    // Another step follows in this frame, and only the last is saved and heard.
+    if is_left_out(@evening, @is_skipping) { return }
     Occasion { party, seed, has_rival } = occasion
     saved.write(Entry { party, seed, has_rival, steps: @steps, score: score(@evening) })
     if not saved.settings.is_muted { chimes.play(tune(@evening.phase)) }

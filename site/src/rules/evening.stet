@@ -209,7 +209,7 @@ pub fn Evening.advance(edit self, step: Step) -> Bool {
 }
 
 // In particular, there's no chatting during a swap, so nothing draws the eye away from it.
-spec fn Evening.allows(self, step: Step) -> Bool {
+pub spec fn Evening.allows(self, step: Step) -> Bool {
   match step {
     :chat(guest) => @is_single(guest)
       and (@phase == :mingling or (@phase is :chatting(first) and first.guest != guest))
