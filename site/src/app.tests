@@ -171,6 +171,45 @@ test "in any window, the captions of a contest are whole" {
   expect_whole_in_any_window(tab)
 }
 
+test "in any window, the button to skip is in sight with the whole caption, and hides nothing" {
+  set_time_limit(5m)
+
+  // At this wedding, Winnie's chat with Parisa and her match with Quinn have very long captions.
+  (address, first, second) =
+    each(("party=tea&seed=1", "Elsa", "Lola"), ("party=wedding&seed=2258", "Iris", "Quinn"))
+
+  tab = open_muted("/?{address}&rival=true")
+  introduce(tab, first, second)
+  wait(5500ms)
+  expect_room_to_skip(tab, bubbles: 1)
+  if address.contains("wedding") {
+    wait(2s)
+    expect tab.is_visible("Winnie scores! Parisa and Quinn are off to dance.")
+    expect_room_to_skip(tab, bubbles: 2)
+  }
+}
+
+fn expect_room_to_skip(tab: BrowserTab, bubbles: Int = 0) {
+  for (width, height) in [(667, 375), (660, 700)] + window_sizes {
+    // A reload puts the tables in their places, and starts her wait again.
+    tab.resize(width, height)
+    tab.reload()
+    wait(300ms)
+    window = BoundingBox { x: 0.0, y: 0.0, width: F64(width), height: F64(height) }
+    (button, caption) = (tab.bounding_box("Skip to my turn"), tab.bounding_box(css("footer")))
+    expect is_within(caption, window) and is_within(button, caption)
+    expect not tab.overflows_horizontally("Skip to my turn")
+    for words in tab.bounding_boxes(css("footer p")) {
+      expect is_within(words, caption) and not words.overlaps(button)
+    }
+
+    expect tab.count(css(".bubble")) == bubbles
+    for box in tab.bounding_boxes(css(".pick, .picture")) {
+      expect is_within(box, window) and not box.overlaps(caption)
+    }
+  }
+}
+
 fn expect_whole_in_any_window(tab: BrowserTab) {
   wait(500ms)
   for (width, height) in window_sizes {

@@ -52,6 +52,12 @@ footer {
 .headline { font: 600 1.3rem / 1.25 var(--font-heading); text-wrap: balance }
 .detail { margin-top: 0.15rem; color: var(--faded); font-size: 0.95rem; line-height: 1.25; text-wrap: balance }
 
+/* The button keeps to the end, so that it doesn't move as the words change. */
+footer:has(.skip) { flex-direction: row; gap: 0.4rem }
+footer:has(.skip) [role="status"] { flex: 1 }
+footer .skip { flex: none; width: 5.2em; padding: 0.2em 0.4em; background: var(--winnie); color: #fff; font-size: 0.95rem; line-height: 1.15; white-space: normal }
+footer .skip[aria-pressed="true"] { background: none; color: var(--winnie); box-shadow: inset 0 0 0 2px }
+
 @media (max-width: 40rem), (max-height: 30rem) { h1 { position: absolute; clip-path: inset(50%) } }
 
 @media (max-width: 40rem) {
@@ -79,4 +85,12 @@ footer {
   footer { flex-direction: row; height: 3.25rem; margin-bottom: 0.3rem }
   .headline { font-size: 1rem }
   .detail { font-size: 0.8rem }
+}
+
+/* On a phone, the words close up to make room for the button. */
+@media (max-width: 40rem), (max-height: 30rem) {
+  footer:has(.skip) { padding: 0 0.5rem 4px }
+  footer:has(.skip) .headline { font-size: 1rem; line-height: 1.1 }
+  footer:has(.skip) .detail { margin-top: 0; font-size: 0.8rem; line-height: 1.15 }
+  footer .skip { font-size: 0.8rem }
 }
