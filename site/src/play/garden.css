@@ -94,3 +94,6 @@ footer .skip[aria-pressed="true"] { background: none; color: var(--winnie); box-
   footer:has(.skip) .detail { margin-top: 0; font-size: 0.8rem; line-height: 1.15 }
   footer .skip { font-size: 0.8rem }
 }
+
+/* A skip may end the evening, and a second tap mustn't then land on the aunt's button. */
+@media (max-width: 24rem) { footer .skip { align-self: start; margin-top: 0.5rem } }

@@ -88,8 +88,20 @@ test "a skip to the end of the evening leaves the garden in view" {
   press_s(tab)
   wait(1m)
   expect board(tab) == "You 2, Winnie 2, 5 turns, It's a draw"
+  expect tab.is_focused("Hear from Aunt Tilly")
   tab.click("Hear from Aunt Tilly")
   expect tab.texts(css(".result")) == ["It's a draw, 2 to 2."]
+}
+
+test "a second click on the button can't land on the aunt's, if the first ends the evening" {
+  set_time_limit(5m)
+  (width, height) = each((320, 568), (568, 320), (660, 700), (1280, 720))
+  tab = open_near_the_end()
+  tab.resize(width, height)
+  tab.reload()
+  place = tab.bounding_box(skip)
+  click_skip(tab)
+  expect not tab.bounding_box("Hear from Aunt Tilly").overlaps(place)
 }
 
 test "on your turn and under the help, S does nothing and isn't saved up" {
