@@ -1,4 +1,4 @@
-import test_tabs { BrowserTab, css, wait }
+import test_tabs { BrowserTab, css, open_tab, wait }
 import ../helpers { board, contend, headline, introduce, open_contest, open_tea, seating, speakers }
 
 with test_tabs
@@ -159,4 +159,121 @@ test "with the clock off, the miss that ends a skip stays up, in a reload and a 
     expect speakers(window) == "Lola Parisa"
     expect board(window).starts_with("You 0, Winnie 2, 4 turns")
   }
+}
+
+// She's about to match Jun with Hugo. Then Rosa and Iris change tables, she matches Rosa with Femi,
+// and she misses with Parisa and Milo.
+fn open_before_a_run_with_a_swap() -> BrowserTab {
+  tab = open_contest(party: "wedding")
+  contend(tab, [("Elsa", "Otto"), ("Femi", "Hugo")])
+  introduce(tab, "Cleo", "Nia")
+  wait(4500ms)
+  tab
+}
+
+const swap_in_her_run = "Rosa and Iris are changing tables."
+
+test "a swap in her run is walked in full, however often S is pressed, and the skip then goes on" {
+  set_time_limit(120s)
+  presses_again = each(false, true)
+  tab = open_before_a_run_with_a_swap()
+  expect tab.attribute(skip, "aria-pressed") == "false"
+  tab.click(skip)
+  for _ in 0..28 {
+    if presses_again { press_s(tab) } else { wait(100ms) }
+    expect headline(tab) == swap_in_her_run and tab.count(css(".walking")) == 2
+    expect tab.attribute(skip, "aria-pressed") == "true"
+  }
+
+  wait(200ms)
+  expect speakers(tab) == "Parisa Milo" and board(tab) == "You 0, Winnie 2, 8 turns, Winnie's turn"
+}
+
+test "a press during the swap that follows your miss waits for the walk, which waits for the help" {
+  tab = open_contest(party: "wedding")
+  contend(tab, [("Elsa", "Otto")])
+  introduce(tab, "Femi", "Hugo")
+  wait(5s)
+  click_skip(tab)
+  tab.click("Help and settings")
+  wait(1m)
+  tab.press("escape")
+  wait(1500ms)
+  expect headline(tab) == "Parisa and Iris are changing tables."
+  wait(700ms)
+  expect speakers(tab) == "Lola Iris"
+}
+
+test "a press while the tables are moved waits for them to stop" {
+  tab = open_before_her_run()
+  tab.resize(375, 667)
+  click_skip(tab)
+  wait(1200ms)
+  expect headline(tab) == "The tables are being moved." and tab.count(css(".dancing")) == 0
+  wait(400ms)
+  expect speakers(tab) == "Lola Parisa"
+}
+
+test "a skip outlasts a walk that another window finishes first, and both show her miss" {
+  set_time_limit(120s)
+  tab = open_before_a_run_with_a_swap()
+  other = open_contest(party: "wedding")
+  click_skip(tab)
+  tab.click("Help and settings")
+  wait(1s)
+  tab.press("escape")
+  expect headline(other) == swap_in_her_run
+  wait(2200ms)
+  for window in [tab, other] { expect speakers(window) == "Parisa Milo" }
+}
+
+test "a press ends with her miss, even if its tab was hidden until her next turn" {
+  set_time_limit(120s)
+  tab = open_before_a_run_with_a_swap()
+  click_skip(tab)
+  tab.hide()
+  other = open_contest(party: "wedding")
+  wait(20s)
+  introduce(other, "Elsa", "Otto")
+  while headline(other) != "Winnie is looking around." { wait(100ms) }
+  other.close()
+  tab.show()
+  wait(500ms)
+  expect headline(tab) == "Winnie is looking around." and tab.is_visible("9 turns")
+}
+
+// Plays a whole contest, in which you try the first single guest with each of the others in turn.
+// Returns the captions of the misses and the swaps, yours and hers.
+fn play_through(tab: BrowserTab, is_skipping: Bool) -> List<Text> {
+  var seen = List<Text>(), tries = 0
+  while headline(tab) != "Everyone is dancing!" {
+    if headline(tab) is "Who's next?" | "Pick a guest to chat with." {
+      singles = tab.texts(css(".place-card"))
+      introduce(tab, singles[0], singles[1 + tries % (singles.size - 1)])
+      tries += 1
+    }
+
+    if is_skipping { tab.press("s") }
+    wait(1s)
+    words = headline(tab)
+    is_miss_or_swap = ["weather.", "isn't.", "tables."].any(end => words.ends_with(end))
+    if is_miss_or_swap and seen.last() != words { seen.push(words) }
+  }
+
+  seen
+}
+
+test "a contest that's skipped has the misses, swaps, diary and review of one that's watched" {
+  set_time_limit(5m)
+  address = "/?party={each("tea", "supper", "wedding")}&seed=7&rival=true"
+  endings = [false, true].map(is_skipping => {
+    tab = open_tab(address, browser: "{is_skipping}")
+    tab.set_frame_rate(10)
+    tab.click("Mute")
+    seen = play_through(tab, is_skipping)
+    tab.click(css("footer .primary"))
+    (seen, tab.stored(:local, "diary"), tab.screen())
+  })
+
+  expect endings[0] == endings[1] and endings[0].0.any(words => words.contains("Winnie"))
 }
