@@ -18,6 +18,9 @@ pub view Help(has_rival: Bool, on.close) {
           <p>
             "You see all of her chats, and she sees yours. She remembers the last two turns at the tea, three at the supper and four at the wedding."
           </p>
+          <p>
+            "If she's too slow, press “Skip to my turn”, or the S key. Her couples go straight to the dance floor, and you still see her miss, and anyone who changes tables."
+          </p>
         </div>
       </details>
       <label>

@@ -47,5 +47,8 @@ test "the help explains the contest, at once if you're in one" {
   for tab in [contest, alone] { tab.click("Help and settings") }
   expect not alone.screen().contains("More couples wins")
   alone.click("Taking on Cousin Winnie")
-  for tab in [contest, alone] { expect tab.screen().contains("More couples wins") }
+  for tab in [contest, alone] {
+    expect tab.screen().contains("More couples wins")
+    expect tab.screen().contains("press “Skip to my turn”, or the S key")
+  }
 }
