@@ -18,7 +18,7 @@ claim before Evening.advance(_, step) {
   step != :sit_down or step_due returned :sit_down or Evening.new returned _
 }
 
-// Nor can a click or a key make one of Winnie's picks. Only the clock does, once she has waited.
+// Nor can a click or a key make one of Winnie's picks. Only the clock does, even in a skip.
 claim before Evening.advance(evening, step) {
   step is not :chat(_)
     or evening.picker() == :you

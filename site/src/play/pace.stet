@@ -99,6 +99,15 @@ pub fn can_skip(evening: Evening) -> Bool {
 // Whether a press that came after these turns still holds. It goes by the record, so that it ends
 // with her miss even if that was played in another tab.
 pub fn does_skip_last(evening: Evening, pressed_after: [Turn]) -> Bool {
+  // A press lasts until she misses or everyone is dancing, and never into a later turn of hers.
+  claim if evening.turns.starts_with(pressed_after) {
+    result
+      == (can_skip(evening)
+        and every at in pressed_after.size..evening.turns.size { evening.turns[at].is_match() })
+  } else {
+    not result
+  }
+
   evening.turns.starts_with(pressed_after)
     and evening.turns[pressed_after.size..].all(turn => turn.is_match())
     and can_skip(evening)
@@ -107,6 +116,24 @@ pub fn does_skip_last(evening: Evening, pressed_after: [Turn]) -> Bool {
 // Whether the present phase goes by unseen. A walk never does.
 pub fn is_left_out(evening: Evening, is_skipping: Bool) -> Bool {
   is_skipping and can_skip(evening) and evening.phase is not :swapping(_)
+}
+
+pub proof fn skipping_does_no_harm(evening: Evening, watched: Duration, is_unhurried: Bool) {
+  spec phase = evening.phase
+  spec skipped = step_due(evening, watched, is_unhurried, true)
+
+  // A skip changes when the clock takes a step, and never which.
+  claim skipped is none or skipped == step_due(evening, 1m, is_unhurried, false)
+
+  // It takes nothing from a turn of yours, from a miss or from a walk, and all of those are saved.
+  claim if evening.picker() == :you
+      or phase is :swapping(_) | :over
+      or (phase is :introduced(turn) and not turn.is_match()) {
+    skipped == step_due(evening, watched, is_unhurried, false) and not is_left_out(evening, true)
+  }
+
+  // It never stops at a phase that it leaves unsaved.
+  claim if is_left_out(evening, true) { skipped is not none }
 }
 
 // Whose turn the garden says that it is. Your picks are ignored while it's Winnie's.
