@@ -74,7 +74,7 @@ pictures are skipped, and count as shown. The press lasts until she misses or ev
 and that miss is shown and held like any other of hers.
 
 **A skip never shortens a walk or a move of the tables,** since guests change places only in full
-view. The button stays down until they've finished, and then she goes on. A press belongs to its
+view. The button shows as pressed meanwhile, and she goes on afterward. A press belongs to its
 window and isn't saved, so a reload during that wait calls for another.
 
 **The review** opens with the result. Her turns have a stripe and a replay, but no verdict. The
@@ -119,7 +119,8 @@ The brief leaves these open, so they were decided here.
   same guests and swaps.
 
 **The aunt uses only what the player has been shown, and never calls an unlucky first look
-forgetting.** Her code is given the record of turns, and never the guest list.
+forgetting.** Her code is given the record of turns, and never the guest list. The couples of
+Winnie's that you skipped count as shown, here and below.
 - Proved of the record: it grows only by the two chats of an introduction, and the seating at that
   moment. Each chat has the guest's true offer and wish, the chair that they had, and its turn.
 - Proved of the note on each of your turns: its verdict, its knowable matches and whether it was a
@@ -164,19 +165,32 @@ shown too. Her code is given the seating and the record of turns, and never the 
   in the record is the one that her memory and ranking call for, even in a restored evening, and
   she always has one to make on her turn.
 - Proved of the timing: the clock makes her first pick after a second of watching and her second
-  after two, and never picks for you. No click or key makes a pick for her, which assumes Stet's
-  model of a page. Her turn lasts until a miss of hers has been watched for two seconds.
+  after two, unless you're skipping, and never picks for you. Only the clock makes a pick for her,
+  and no click or key does, which assumes Stet's model of a page. Her turn lasts until a miss of
+  hers has been watched for two seconds.
 - Only tested: that your picks don't cut her pictures short until then, and that her clock waits for
   the help, a hidden tab and the tables, and starts again after a reload. So is it that chairs are
   numbered left to right and row by row, and that two tabs take each of her turns once. Whole
   contests are also compared with a plain model of her.
 
+**Skipping changes no pick, score or verdict. You still see every miss of Winnie's, and a skip never
+takes a turn of yours.**
+- Proved of the clock: a skip changes when it takes a step, and never which. It drops the waits
+  before her picks and after her matches, and takes no time from a turn of yours, a miss or a walk.
+- Proved of a press: it's on offer just while it's Winnie's turn, apart from her misses and the end
+  of the evening. It holds until the record has a miss or everyone is dancing, and no longer.
+- Only tested: that the button, the key and the clock go by those rules, and that a skip waits for
+  the help and the tables, and works across two tabs. At each party, a skipped contest is compared
+  with a watched one, for its misses, swaps, diary and review. The button hides nothing, and isn't
+  where the aunt's appears, so a double click can't leave the garden. That a skip plays only the
+  tune of the step where it stops isn't tested.
+
 **Each couple counts for just the one who introduced them, and you're never blamed for her turns.**
 - Proved: each turn is put down to the player whose turn it was, and each match counts once, for
   that player. More couples wins. Her turns have no verdict, no temptation and nothing knowable. The
   couples let slip are just those of hers that were knowable on a turn of yours.
-- Only tested: the words for the result and for a loss by luck, and that Winnie hides no guest and
-  stays in sight with the scores.
+- Only tested: the aunt's opinion, the words for the result and for a loss by luck, and that Winnie
+  hides no guest and stays in sight with the scores.
 
 **Evenings without her, including those already saved, play and are judged as before.**
 - Proved: without her, every turn is yours and is judged, so all that's proved above of your turns
