@@ -181,9 +181,9 @@ takes a turn of yours.**
   of the evening. It holds until the record has a miss or everyone is dancing, and no longer.
 - Only tested: that the button, the key and the clock go by those rules, and that a skip waits for
   the help and the tables, and works across two tabs. At each party, a skipped contest is compared
-  with a watched one, for its misses, swaps, diary and review. The button hides nothing, and isn't
-  where the aunt's appears, so a double click can't leave the garden. That a skip plays only the
-  tune of the step where it stops isn't tested.
+  with a watched one, for its misses, swaps, diary and review. In windows from 320 by 568 or 568 by
+  320, the button hides nothing, and isn't where the aunt's appears, so a double click can't leave
+  the garden. That a skip plays only the tune of the step where it stops isn't tested.
 
 **Each couple counts for just the one who introduced them, and you're never blamed for her turns.**
 - Proved: each turn is put down to the player whose turn it was, and each match counts once, for
