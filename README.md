@@ -111,6 +111,11 @@ The brief leaves these open, so they were decided here.
 
 ## The rules, and how they're checked
 
+**The proofs stop at the screen.** They cover the rules, and not what's drawn, nor that a click or a
+key reaches the right rule with the right guest, turns and seating. Those are only tested. So
+"shown" means that a chat is in the evening's record. A chat, a miss or a walk counts as shown if
+any window of the party played it, and so do the couples of Winnie's that you skipped.
+
 **Every guest has exactly one partner.**
 - Proved: a deal fills every chair, and exactly one other guest's offer and wish both fit each
   guest's. Nobody's offer or wish ever changes. Any guest who isn't dancing can be picked when it's
@@ -119,8 +124,7 @@ The brief leaves these open, so they were decided here.
   same guests and swaps.
 
 **The aunt uses only what the player has been shown, and never calls an unlucky first look
-forgetting.** Her code is given the record of turns, and never the guest list. The couples of
-Winnie's that you skipped count as shown, here and below.
+forgetting.** Her code is given the record of turns, and never the guest list.
 - Proved of the record: it grows only by the two chats of an introduction, and the seating at that
   moment. Each chat has the guest's true offer and wish, the chair that they had, and its turn.
 - Proved of the note on each of your turns: its verdict, its knowable matches and whether it was a
@@ -129,10 +133,11 @@ Winnie's that you skipped count as shown, here and below.
 - Proved never to happen: she blames a turn on which the second guest and the right partner were
   both strangers; she calls a miss bad luck when the first guest's match was knowable; or she calls
   two guests knowable who aren't a couple in every deal that agrees with what had been shown.
-- Proved of the summing up: her three figures count each of your turns once, and a stripe is given
-  the wool of its figure. Each near match that tempted is listed once, with just those turns, the
-  most tempting first. Each match's wait starts on the first of your turns when it was knowable. The
-  cards that the replay is given are those of the single guests who had been heard, and no others.
+- Proved of the summing up: each of your turns counts once, as a match, bad luck or forgetting, and
+  only a turn of forgetting gets that color of stripe. Each near match that tempted you is listed
+  once, with the turns when it did, the most tempting first. A couple's wait starts on the first of
+  your turns when they were knowable. The replay is given the pictures of just those single guests
+  who had been heard.
 - Only tested: no other match could have been deduced, which is compared with a search of every
   pairing of eight guests. Her own number of turns is compared with a model that plays them out.
   Examples check her words, that she cites the latest chat, and the order of equal temptations.
@@ -168,22 +173,23 @@ shown too. Her code is given the seating and the record of turns, and never the 
   after two, unless you're skipping, and never picks for you. Only the clock makes a pick for her,
   and no click or key does, which assumes Stet's model of a page. Her turn lasts until a miss of
   hers has been watched for two seconds.
-- Only tested: that your picks don't cut her pictures short until then, and that her clock waits for
-  the help, a hidden tab and the tables, and starts again after a reload. So is it that chairs are
-  numbered left to right and row by row, and that two tabs take each of her turns once. Whole
-  contests are also compared with a plain model of her.
+- Only tested: your picks don't cut her pictures short until then. Her clock waits for the help, a
+  hidden tab and the tables, and starts again after a reload. She goes along the chairs from left to
+  right and row by row, and two tabs take each of her turns once. Whole contests are also compared
+  with a plain model of her.
 
 **Skipping changes no pick, score or verdict. You still see every miss of Winnie's, and a skip never
 takes a turn of yours.**
 - Proved of the clock: a skip changes when it takes a step, and never which. It drops the waits
   before her picks and after her matches, and takes no time from a turn of yours, a miss or a walk.
-- Proved of a press: it's on offer just while it's Winnie's turn, apart from her misses and the end
-  of the evening. It holds until the record has a miss or everyone is dancing, and no longer.
+- Proved of a press: you can skip just while it's Winnie's turn and no miss of hers is showing. The
+  skip lasts until she misses or everyone is dancing, and no longer.
 - Only tested: that the button, the key and the clock go by those rules, and that a skip waits for
   the help and the tables, and works across two tabs. At each party, a skipped contest is compared
   with a watched one, for its misses, swaps, diary and review. In windows from 320 by 568 or 568 by
   320, the button hides nothing, and isn't where the aunt's appears, so a double click can't leave
-  the garden. That a skip plays only the tune of the step where it stops isn't tested.
+  the garden. A second press of Enter can, if the skip ended the evening.
+- Not tested: a skip plays only the tune of the step where it stops.
 
 **Each couple counts for just the one who introduced them, and you're never blamed for her turns.**
 - Proved: each turn is put down to the player whose turn it was, and each match counts once, for
@@ -203,19 +209,19 @@ takes a turn of yours.**
 - Proved: writing in the diary keeps the latest twelve, never changes or takes back a step of one
   that it keeps, and replaces a best score only with a better one at the same party. A contest has a
   place of its own, and never changes a best.
-- Proved of "Your evenings": it's given one line for each kept evening, in the diary's order. A line
-  has the turns of the evening that its saved steps restore, with the couples if that isn't over,
-  and otherwise the number of the aunt's notes that say forgetting. It has each player's couples.
+- Proved of "Your evenings": each kept evening has one line, in the diary's order. Its turns, its
+  couples and, once it's over, how often you forgot are those of the evening that it would restore.
 - Only tested: a line's words and link, the score that's written, the browser's storage, restoring
   an evening from it, and that a link to a new evening never leads to one that's kept. The browser
   has no lock, so if two tabs save within a few milliseconds, one step may be lost. If they picked
   different guests, both then show the pick that was saved.
 
-The proofs stop at the screen. Nothing that's drawn is proved, and nor is it that the screens hand
-the rules the right turns, seating and number of guests. Page tests play whole evenings, and compare
-the captions, figures and drawings with answers worked out by hand, including the replay of every
-turn of a tea. They also check that the garden fits windows from 320 pixels wide or 280 high, and
-that the replay's threads are behind the guests.
+Page tests play whole evenings, and compare the captions, figures and drawings with answers worked
+out by hand, including the replay of every turn of a tea. They also check that the replay's threads
+are behind the guests, and that the garden fits nine sizes of window, down to 320 by 568, 568 by 320
+and 640 by 280. One that's both narrow and short, such as 320 by 480, cuts off the caption, which is
+a bug (see REVIEWS.md).
+
 The tunes are tested as lists of notes, and nobody has listened to them. None is played until the
 page has had a click or a key, which isn't tested. No rule here rests on a check at run time, though
 indexes and sums are still guarded, since it isn't proved that the page never panics.
