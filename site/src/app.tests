@@ -1,6 +1,7 @@
 import test_tabs { BoundingBox, BrowserTab, css, open_tab, wait }
 import ./helpers {
-  introduce, open_contest, open_muted, open_review, open_tea, perfect_tea, play, tea_address,
+  introduce, is_within, open_contest, open_muted, open_review, open_tea, perfect_tea, play,
+  tea_address,
 }
 
 with test_tabs
@@ -254,13 +255,6 @@ test "all through a move, the tables are in the window, and bubbles and dancers 
 }
 
 fn middle(box: BoundingBox) -> F64 { box.x + box.width / 2.0 }
-
-fn is_within(box: BoundingBox, frame: BoundingBox) -> Bool {
-  frame.x <= box.x
-    and box.x + box.width <= frame.x + frame.width
-    and frame.y <= box.y
-    and box.y + box.height <= frame.y + frame.height
-}
 
 test "the review and the invitations fit a small phone" {
   set_time_limit(5m)

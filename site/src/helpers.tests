@@ -1,4 +1,4 @@
-import test_tabs { BrowserTab, css, open_tab, wait }
+import test_tabs { BoundingBox, BrowserTab, css, open_tab, wait }
 
 // At this tea, in the order of their chairs, with what each offers and then hopes for:
 //   Elsa painting, tea     Otto stars, tea       Quinn tea, painting    Ada tea, stars
@@ -100,4 +100,11 @@ pub fn number_in(style: Str, property: Str) -> F64 {
   (_, rest) = style.cut_text("{property}:")
   (value, _) = (rest else panic("no such property")).cut(';')
   value.replace("%", "").trim().to_float() else panic("no number")
+}
+
+pub fn is_within(box: BoundingBox, frame: BoundingBox) -> Bool {
+  frame.x <= box.x
+    and box.x + box.width <= frame.x + frame.width
+    and frame.y <= box.y
+    and box.y + box.height <= frame.y + frame.height
 }

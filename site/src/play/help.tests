@@ -1,5 +1,5 @@
-import test_tabs { css, wait }
-import ../helpers { across, introduce, muddled_tea, open_contest, open_tea, play }
+import test_tabs { BrowserTab, css, role, wait }
+import ../helpers { across, introduce, is_within, muddled_tea, open_contest, open_tea, play }
 
 with test_tabs
 
@@ -50,5 +50,30 @@ test "the help explains the contest, at once if you're in one" {
   for tab in [contest, alone] {
     expect tab.screen().contains("More couples wins")
     expect tab.screen().contains("press “Skip to my turn”, or the S key")
+  }
+}
+
+// The help scrolls, so part of it may be drawn beyond its edge.
+fn is_in_sight(tab: BrowserTab, target: Str) -> Bool {
+  is_within(tab.bounding_box(target), tab.bounding_box(css("dialog")))
+}
+
+fn is_at_its_start(tab: BrowserTab) -> Bool {
+  ["How to play", "Chat with two guests"].all(title => is_in_sight(tab, role(:heading, title)))
+}
+
+test "the help opens at its title, even after it has been read to the end" {
+  set_time_limit(5m)
+  (width, height, has_rival) =
+    each((375, 667, true), (667, 375, true), (1366, 650, true), (320, 568, false))
+
+  tab = if has_rival { open_contest() } else { open_tea() }
+  tab.resize(width, height)
+  for _ in 0..2 {
+    tab.click("Help and settings")
+    expect is_at_its_start(tab)
+    tab.scroll_by(css("dialog"), 0.0, 2000.0)
+    expect is_in_sight(tab, "Back to the party") and not is_at_its_start(tab)
+    tab.click("Back to the party")
   }
 }
