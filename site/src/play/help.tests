@@ -77,3 +77,32 @@ test "the help opens at its title, even after it has been read to the end" {
     tab.click("Back to the party")
   }
 }
+
+test "in any window, the help opens at its start, and the keys can reach its end and close it" {
+  set_time_limit(5m)
+  tab = if each(true, false) { open_contest() } else { open_tea() }
+  width = each(320, 412, 667, 1366)
+  for height in 270..=1110 by 120 {
+    tab.resize(width, height)
+    tab.press_in("Help and settings", "enter")
+    expect is_at_its_start(tab)
+    for _ in 0..3 { tab.press("tab") }
+    expect is_in_sight(tab, "Back to the party")
+    tab.press("enter")
+    expect tab.count(css("dialog")) == 0 and tab.is_focused("Help and settings")
+  }
+}
+
+test "a finger can reach the end of the help, and close it" {
+  set_time_limit(5m)
+  (tab, help) = (open_contest(), css("dialog"))
+  tab.resize(375, 667)
+  tab.tap("Help and settings")
+  expect is_at_its_start(tab) and not is_in_sight(tab, "Back to the party")
+  tab.finger_down(help, 12.0, 600.0)
+  tab.finger_move(help, 12.0, 20.0)
+  tab.finger_up()
+  expect is_in_sight(tab, "Back to the party")
+  tab.tap("Back to the party")
+  expect tab.count(help) == 0
+}
