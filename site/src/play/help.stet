@@ -6,7 +6,8 @@ import ../saved
 pub view Help(has_rival: Bool, on.close) {
   <Dialog aria-label="How to play" on.close={on.close()}>
     <div class="stack">
-      <h2>"How to play"</h2>
+      // A dialog opens scrolled to whatever has the focus.
+      <h2 tabindex="-1" autofocus>"How to play"</h2>
       <HowToPlay/>
       <p>"With a keyboard, press a guest's initial to chat with them."</p>
       <details open={has_rival}>
@@ -32,7 +33,7 @@ pub view Help(has_rival: Bool, on.close) {
         />
         "Keep the pictures up until my next pick"
       </label>
-      <button class="primary" autofocus on.click={on.close()}>"Back to the party"</button>
+      <button class="primary" on.click={on.close()}>"Back to the party"</button>
     </div>
   </Dialog>
 }
