@@ -106,6 +106,50 @@ test "on a small phone that's on its side, the button to hear from the aunt is w
   expect button.y + button.height <= caption.y + caption.height
 }
 
+test "in a window that's both narrow and short, a near match's caption is whole" {
+  set_time_limit(5m)
+  tab = open_tea()
+  window = resize(tab, 320, each(454, 480))
+  introduce(tab, "Elsa", "Ada")
+  wait(500ms)
+  expect tab.texts(css("footer p")) == [
+    "So close. Elsa is charmed, but Ada isn't.",
+    "Elsa offers painting and hopes for tea. Ada offers tea and hopes for stars.",
+  ]
+  expect_all_in_sight(tab, window, bubbles: 2)
+}
+
+test "in a window that's both narrow and short, Winnie's chat is whole beside the button to skip" {
+  set_time_limit(5m)
+  (width, height) = each((320, 454), (375, 480), (412, 430))
+  tab = open_contest()
+  window = resize(tab, width, height)
+  introduce(tab, "Elsa", "Lola")
+  wait(5500ms)
+  expect tab.texts(css("footer :is(p, button)")) == [
+    "“I can name every star. I'd kill for a cup of tea.”",
+    "Winnie hears that Otto offers stars and hopes for tea.",
+    "Skip to my turn",
+  ]
+  expect_all_in_sight(tab, window, bubbles: 1)
+  expect not tab.bounding_box("Skip to my turn").overlaps(tab.bounding_box(css("footer > [role]")))
+}
+
+fn resize(tab: BrowserTab, width: Int, height: Int) -> BoundingBox {
+  tab.resize(width, height)
+  BoundingBox { x: 0.0, y: 0.0, width: F64(width), height: F64(height) }
+}
+
+fn expect_all_in_sight(tab: BrowserTab, window: BoundingBox, bubbles: Int) {
+  (panels, caption) = (tab.bounding_boxes(css(".pill, footer")), tab.bounding_box(css("footer")))
+  expect is_within(caption, window)
+  for box in tab.bounding_boxes(css("footer :is(p, button)")) { expect is_within(box, caption) }
+  expect tab.count(css(".pick")) == 8 and tab.count(css(".bubble")) == bubbles
+  for box in tab.bounding_boxes(css(".pick, .bubble")) {
+    expect is_within(box, window) and not panels.any(panel => panel.overlaps(box))
+  }
+}
+
 // Phones both ways up, with and without the browser's own bars, and then a tablet and a laptop.
 const window_sizes: [(Int, Int)] = [
   (320, 568), (568, 320), (360, 640), (640, 360), (640, 280), (390, 844), (844, 300), (768, 1024),
