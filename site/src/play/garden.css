@@ -29,7 +29,8 @@ h1 { padding-right: 1rem; font-size: 1.1rem }
 .scoreboard :is(.scores, .state) .hers { --side: var(--winnie) }
 .scoreboard .state strong { width: 7.6em; border-radius: 1em; background: var(--side); color: #fff; font-weight: inherit; text-align: center }
 
-/* Its height is fixed, so that the guests don't shift as the words change. */
+/* It has room for the longest caption, so that the guests don't shift as the words change. In a
+   typeface that's wider than we allowed for, it grows rather than cut one off. */
 footer {
   display: flex;
   align-items: center;
@@ -37,7 +38,7 @@ footer {
   gap: 0.25rem 1.5rem;
   justify-self: center;
   width: min(46rem, 100% - 1.5rem);
-  height: 4.75rem;
+  min-height: 4.75rem;
   margin-bottom: 0.75rem;
   padding: 0 1rem;
   border-radius: 1.25rem;
@@ -62,7 +63,7 @@ footer .skip[aria-pressed="true"] { background: none; color: var(--winnie); box-
 
 @media (max-width: 40rem) {
   .progress { font-size: 0.9rem }
-  footer { flex-direction: column; height: 6.5rem }
+  footer { flex-direction: column; min-height: 6.5rem }
   .headline { font-size: 1.1rem }
   .detail { font-size: 0.85rem }
 }
@@ -82,9 +83,19 @@ footer .skip[aria-pressed="true"] { background: none; color: var(--winnie); box-
   .garden { grid-template-rows: minmax(0, 1fr) auto }
   .progress { align-self: start; min-height: 1.75rem }
   .scoreboard { align-self: start; min-height: 2rem; font-size: 0.8rem; line-height: 1.1 }
-  footer { flex-direction: row; height: 3.25rem; margin-bottom: 0.3rem }
+  footer { flex-direction: row; min-height: 3.25rem; margin-bottom: 0.3rem }
   .headline { font-size: 1rem }
   .detail { font-size: 0.8rem }
+}
+
+/* A short window that's narrow too needs more lines for a caption. */
+@media (max-height: 30rem) and (max-width: 35.49rem) { footer { min-height: 4rem } }
+
+/* Narrower still, the top bar would hide Winnie if it lay over the garden. */
+@media (max-height: 30rem) and (max-width: 29.99rem) {
+  header { position: relative }
+  .garden { grid-template-rows: auto minmax(0, 1fr) auto }
+  footer { flex-direction: column; min-height: 5.5rem }
 }
 
 /* On a phone, the words close up to make room for the button. */
