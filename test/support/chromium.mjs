@@ -114,6 +114,15 @@ class Tab {
     });
   }
 
+  // `scheme` is "dark" or "light", or undefined for ordinary colors.
+  async forceColors(scheme) {
+    const features = [{ name: "forced-colors", value: "active" }, { name: "prefers-color-scheme", value: scheme }];
+    await this.send("Emulation.setEmulatedMedia", { features: scheme ? features : [] });
+    await this.wait(0);
+  }
+
+  async screenshot() { return (await this.send("Page.captureScreenshot")).data; }
+
   wait(seconds) { return this.run(count => passFrames(count), Math.round(seconds * 10)); }
 
   async click(label) {
@@ -134,5 +143,12 @@ class Tab {
       for (const name of turn.split(" ")) await this.click(name);
       await this.wait(8);
     }
+  }
+
+  // The review of a tea in which a match is knowable on each turn but the first.
+  async openReview() {
+    await this.open("?party=tea&seed=1");
+    await this.play("Elsa Otto", "Quinn Ada", "Lola Elsa", "Elsa Quinn", "Otto Ada", "Hugo Lola", "Parisa Femi");
+    await this.click("Hear from Aunt Tilly");
   }
 }
