@@ -49,7 +49,7 @@ async function turnsMarked(tab, row, selector) {
 }
 
 async function checkWhatWasKnowable(tab) {
-  await tab.setWindow({ width: 800, height: 1500 });
+  await tab.setWindow({ width: 800, height: 2600 });
   await tab.openReview();
   for (const scheme of ["dark", "light"]) {
     await tab.forceColors(scheme);
@@ -72,4 +72,53 @@ async function checkWhatWasKnowable(tab) {
   }
 }
 
+// Runs in the page. Returns a selector for each kind of element that's only a patch of color.
+function findPatches() {
+  const isPatch = element => element instanceof HTMLElement && element.matches(":empty:not(input)")
+    && element.offsetWidth > 0 && getComputedStyle(element).backgroundColor !== "rgba(0, 0, 0, 0)";
+
+  return [...new Set([...document.querySelectorAll("body *")].filter(isPatch).map(it => `.${it.classList[0]}`))];
+}
+
+// Any such patch is in the same place as in ordinary colors, and stands out enough or as it did.
+async function checkEveryPatch(tab) {
+  const [found, faults] = [new Set(), new Set()];
+  const checkScreen = async () => {
+    for (const selector of await tab.run(findPatches)) {
+      found.add(selector);
+      const ordinary = await measure(tab, selector);
+      ok(ordinary.every(patch => patch.contrast > 1), `${selector} is out of the picture`);
+      for (const scheme of ["dark", "light"]) {
+        await tab.forceColors(scheme);
+        for (const [at, patch] of (await measure(tab, selector)).entries()) {
+          const hasMoved = ["x", "y", "width", "height"].some(side => Math.abs(patch[side] - ordinary[at][side]) > 3);
+          if (hasMoved) faults.add(`${selector} moves in ${scheme} colors`);
+          if (patch.contrast < Math.min(enough, ordinary[at].contrast)) faults.add(`${selector} fades in ${scheme} colors`);
+        }
+      }
+
+      await tab.forceColors();
+    }
+  };
+
+  await tab.setWindow({ width: 800, height: 2600 });
+  await tab.open("?party=tea&seed=1&rival=true");
+  await tab.click("Elsa");
+  await tab.click("Lola");
+  await checkScreen();
+  await tab.wait(16);
+  await tab.play("Ada Quinn");
+  await tab.wait(16);
+  await tab.play("Elsa Quinn", "Femi Hugo");
+  await tab.wait(16);
+  for (const label of ["Hear from Aunt Tilly", "All parties"]) {
+    await tab.click(label);
+    await checkScreen();
+  }
+
+  deepEqual([...faults], []);
+  ok([".time-left", ".bobble", ".dot", ".band"].every(selector => found.has(selector)));
+}
+
+await withTab(checkEveryPatch);
 await withTab(checkWhatWasKnowable);
