@@ -15,6 +15,7 @@
   --forgetting: #5d3a78;
   --winnie: #12796b;
   --knowable: #f5b722;
+  --forced-gold: #a87400;  /* For high contrast, since it stands out from both black and white. */
   --radius: 0.75rem;
   --font-size: 1rem;
 }

@@ -49,6 +49,7 @@ footer {
 }
 
 .time-left { position: absolute; bottom: 0; height: 4px; background: var(--knowable) }
+@media (forced-colors: active) { .time-left { background: CanvasText } }
 
 .headline { font: 600 1.3rem / 1.25 var(--font-heading); text-wrap: balance }
 .detail { margin-top: 0.15rem; color: var(--faded); font-size: 0.95rem; line-height: 1.25; text-wrap: balance }

@@ -40,3 +40,7 @@
 
 .legend { display: flex; flex-wrap: wrap; gap: 0.2rem 1.1rem; padding: 0; list-style: none; font-size: 0.88rem }
 .legend li { display: flex; align-items: center; gap: 0.35rem; margin: 0; color: var(--wool) }
+
+@media (forced-colors: active) {
+  .bobble { forced-color-adjust: none; border: 2px solid CanvasText; background: var(--forced-gold); box-shadow: 0 0 0 2px Canvas }
+}

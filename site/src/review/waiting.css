@@ -15,7 +15,7 @@ h3 { font-size: 1.05rem }
 }
 
 .band { grid-row: 1 / 3; place-self: stretch; border-radius: 1rem; background: color-mix(in srgb, var(--knowable) 55%, #fff) }
-.dot { width: min(0.7rem, 100%); aspect-ratio: 1; border-radius: 50%; box-shadow: 0 0 0 1px #3a244070 }
+.dot { width: min(0.7rem, 100%); aspect-ratio: 1; border-radius: 50%; background: var(--color); box-shadow: 0 0 0 1px #3a244070 }
 .upper { grid-row: 1 }
 .lower { grid-row: 2 }
 .heart { grid-row: 1 / 3; display: flex; justify-content: center; width: 0; color: var(--wool, var(--heart)) }
@@ -24,4 +24,9 @@ h3 { font-size: 1.05rem }
 @media (max-width: 44rem) {
   li { grid-template-columns: auto 1fr }
   .lane { grid-column: 1 / 3 }
+}
+
+@media (forced-colors: active) {
+  .band { forced-color-adjust: none; outline: 1px solid CanvasText; background: var(--forced-gold) }
+  .dot { forced-color-adjust: none; background: CanvasText; box-shadow: 0 0 0 1px CanvasText }
 }

@@ -40,10 +40,10 @@ view Lane(courtship: Courtship, turns: [Turn], colors: (Literal, Literal)) {
     }
     for at, turn in turns[..courtship.matched_on - 1] key at {
       if turn.involves(courtship.pair.one) {
-        <span class="dot upper" style.grid-column={at + 1} style.background-color={colors.0}></span>
+        <span class="dot upper" style.grid-column={at + 1} style.--color={colors.0}></span>
       }
       if turn.involves(courtship.pair.other) {
-        <span class="dot lower" style.grid-column={at + 1} style.background-color={colors.1}></span>
+        <span class="dot lower" style.grid-column={at + 1} style.--color={colors.1}></span>
       }
     }
     <span
