@@ -101,7 +101,7 @@ async function keepPicturesUp(tab) {
 }
 
 // Runs in the page. It puts each caption in place of the real one, and returns what's wrong.
-function findFaults(captions) {
+export function findFaults(captions) {
   const faults = new Map(), report = (fault, example = "") => faults.set(fault, fault + example);
   const boxes = (selector, within = document) =>
     [...within.querySelectorAll(selector)].map(it => it.getBoundingClientRect());
@@ -129,9 +129,9 @@ function findFaults(captions) {
   if (!isWithin(place, sight)) report("the caption is out of sight");
   if (overlaps(place, room)) report("the caption hides the garden");
 
+  const [skips, aunts, showing] = [[], [], real.innerHTML];
   real.replaceWith(footer);
-  const [skips, aunts] = [[], []];
-  for (const caption of captions) {
+  for (const caption of [showing, ...captions]) {
     footer.innerHTML = caption;
     const words = [...footer.querySelectorAll("p")].map(lines), buttons = boxes("button", footer);
     const [box, says] = [footer.getBoundingClientRect(), `: ${footer.textContent}`];
