@@ -110,7 +110,7 @@ class Tab {
     await this.run(async () => {
       dispatchEvent(new Event("resize"));
       await window.passFrames?.(0);
-      while (document.body.textContent.includes("The tables are being moved.")) await passFrames(1);
+      if (document.body.textContent.includes("The tables are being moved.")) await passFrames(17);
     });
   }
 

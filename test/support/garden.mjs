@@ -1,4 +1,28 @@
 // Checks that the garden fits a window, whichever caption it's showing.
+import { deepEqual } from "node:assert/strict";
+import { withTab } from "./chromium.mjs";
+
+export function checkGardens({ fontSize }) {
+  return withTab(async tab => {
+    const [captions, windows, faults] = [await collectCaptions(tab), await crowdedWindows(tab, fontSize), []];
+    for (const [party, hasRival] of [["tea", true], ["supper", true], ["wedding", true], ["wedding", false]]) {
+      await tab.open(`?party=${party}&seed=1&rival=${hasRival}`);
+      await keepPicturesUp(tab);
+      await tab.click("Elsa");  // These two sit just below the top bar.
+      await tab.click("Ada");
+
+      // A caption has the same room at any party, so they're all tried at just one.
+      for (const size of windows) {
+        await tab.setWindow(size);
+        for (const fault of await tab.run(findFaults, party === "tea" ? captions : [])) {
+          faults.push(`${party}, ${JSON.stringify(size)}: ${fault}`);
+        }
+      }
+    }
+
+    deepEqual(faults, []);
+  });
+}
 
 // Returns the markup of every kind of caption, each with the longest words that it could have.
 // They're collected by playing, so a new kind is included without being listed here.
@@ -56,9 +80,15 @@ async function playAndWatch() {
   return [...seen];
 }
 
-// Returns the given windows, and each larger one that's the first or the last to have some layout.
+// README.md says that the game fits these windows, and any that's larger.
+const smallest = [
+  { width: 320, height: 454 }, { width: 412, height: 430 },
+  { width: 568, height: 320 }, { width: 640, height: 280 },
+];
+
+// Returns those windows, and each larger one that's the first or the last to have some layout.
 // A layout is most crowded at its edges, which are read from the page's own media queries.
-export async function windowsFrom(tab, smallest, fontSize = 16) {
+export async function crowdedWindows(tab, fontSize) {
   const styles = (await tab.texts("style")).join("");
   const sizes = (side, ...more) => {
     const limits = [...styles.matchAll(RegExp(`\\(max-${side}: *([\\d.]+)(px|rem)`, "g"))]
@@ -71,27 +101,6 @@ export async function windowsFrom(tab, smallest, fontSize = 16) {
     .flatMap(width => sizes("height", 650, 1024).map(height => ({ width, height, fontSize, isTouch: width < 1366 })))
     .filter(it => smallest.some(least => it.width >= least.width && it.height >= least.height))
     .sort((a, b) => a.width / a.height - b.width / b.height);  // So the tables are moved only once.
-}
-
-// Returns what's wrong in these windows, at each party, with and without Winnie.
-export async function checkGardens(tab, captions, windows) {
-  const faults = [];
-  for (const [party, hasRival] of [["tea", true], ["supper", true], ["wedding", true], ["wedding", false]]) {
-    await tab.open(`?party=${party}&seed=1&rival=${hasRival}`);
-    await keepPicturesUp(tab);
-    await tab.click("Elsa");  // These two sit just below the top bar.
-    await tab.click("Ada");
-
-    // A caption has the same room at any party, so they're all tried at just one.
-    for (const size of windows) {
-      await tab.setWindow(size);
-      for (const fault of await tab.run(findFaults, party === "tea" ? captions : [])) {
-        faults.push(`${party}, ${JSON.stringify(size)}: ${fault}`);
-      }
-    }
-  }
-
-  return faults;
 }
 
 async function keepPicturesUp(tab) {
