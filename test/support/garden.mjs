@@ -10,6 +10,9 @@ export function checkGardens({ fontSize }) {
       await keepPicturesUp(tab);
       await tab.click("Elsa");  // These two sit just below the top bar.
       await tab.click("Ada");
+      await tab.run(() => {
+        [...document.querySelectorAll("header span")].find(it => it.textContent === "1 turn").textContent = "888 turns";
+      });
 
       // A caption has the same room at any party, so they're all tried at just one.
       for (const size of windows) {
@@ -91,7 +94,7 @@ const smallest = [
 export async function crowdedWindows(tab, fontSize) {
   const styles = (await tab.texts("style")).join("");
   const sizes = (side, ...more) => {
-    const limits = [...styles.matchAll(RegExp(`\\(max-${side}: *([\\d.]+)(px|rem)`, "g"))]
+    const limits = [...styles.matchAll(RegExp(`(?:max-${side}:|${side} *<=) *([\\d.]+)(px|rem)`, "g"))]
       .map(([, length, unit]) => Math.floor(length * (unit === "px" ? 1 : fontSize)));
 
     return [...new Set([...smallest.map(it => it[side]), ...limits.flatMap(it => [it, it + 1]), ...more])];

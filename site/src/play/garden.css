@@ -1,4 +1,11 @@
+/* The layouts are chosen in pixels, since each has its own sizes of text, and a larger font size
+   mustn't bring on smaller ones. A rule that only makes room can go by rems. */
+html:has(.garden) { --rems-across: 40; --rems-down: 30 }
+@media (max-width: 640px) { html:has(.garden) { --rems-across: 20 } }
+@media (max-height: 480px) { html:has(.garden) { --rems-across: 36; --rems-down: 20 } }
+
 .garden {
+  --lost-height: calc(10.5 * var(--growth));  /* The top bar and the caption take up to 10.5rem. */
   display: grid;
   grid-template: auto minmax(0, 1fr) auto / minmax(0, 1fr);
   height: 100dvh;
@@ -60,9 +67,9 @@ footer:has(.skip) [role="status"] { flex: 1 }
 footer .skip { flex: none; width: 5.2em; padding: 0.2em 0.4em; background: var(--winnie); color: #fff; font-size: 0.95rem; line-height: 1.15; white-space: normal }
 footer .skip[aria-pressed="true"] { background: none; color: var(--winnie); box-shadow: inset 0 0 0 2px }
 
-@media (max-width: 40rem), (max-height: 30rem) { h1 { position: absolute; clip-path: inset(50%) } }
+@media (max-width: 40rem), (769px <= width <= 48rem), (max-height: 480px) { h1 { position: absolute; clip-path: inset(50%) } }
 
-@media (max-width: 40rem) {
+@media (max-width: 640px) {
   .progress { font-size: 0.9rem }
   footer { flex-direction: column; min-height: 6.5rem }
   .headline { font-size: 1.1rem }
@@ -70,16 +77,16 @@ footer .skip[aria-pressed="true"] { background: none; color: var(--winnie); box-
 }
 
 /* In two lines, it's narrow enough to leave Winnie in sight. */
-@media (max-width: 48rem), (max-height: 30rem) {
+@media (max-width: 768px), (max-height: 480px) {
   .scoreboard { flex-direction: column; justify-content: center; padding: 0 0.45rem; border-radius: 0.9rem; font-size: 0.9rem; line-height: 1.15 }
   .scoreboard .state { gap: 0.3rem; padding: 0; border: 0; font-size: 0.75rem; line-height: 1.25 }
 }
 
-@media (max-width: 22rem) {
+@media (max-width: 23rem) {
   .progress { flex-direction: column; justify-content: center; gap: 0; line-height: 1.15 }
 }
 
-@media (max-height: 30rem) {
+@media (max-height: 480px) {
   header { position: absolute; inset: 0 0 auto; padding-top: 0.3rem }
   .garden { grid-template-rows: minmax(0, 1fr) auto }
   .progress { align-self: start; min-height: 1.75rem }
@@ -90,22 +97,22 @@ footer .skip[aria-pressed="true"] { background: none; color: var(--winnie); box-
 }
 
 /* A short window that's narrow too needs more lines for a caption. */
-@media (max-height: 30rem) and (max-width: 35.49rem) { footer { min-height: 4rem } }
+@media (max-height: 480px) and (max-width: 567px) { footer { min-height: 4rem } }
 
 /* Narrower still, the top bar would hide Winnie if it lay over the garden. */
-@media (max-height: 30rem) and (max-width: 29.99rem) {
+@media (max-height: 480px) and (max-width: 479px) {
   header { position: relative }
   .garden { grid-template-rows: auto minmax(0, 1fr) auto }
   footer { flex-direction: column; min-height: 5.5rem }
 }
 
 /* On a phone, the words close up to make room for the button. */
-@media (max-width: 40rem), (max-height: 30rem) {
-  footer:has(.skip) { padding: 0 0.5rem 4px }
+@media (max-width: 640px), (max-height: 480px) {
+  footer:has(.skip) { padding: 1px 0.5rem 4px }
   footer:has(.skip) .headline { font-size: 1rem; line-height: 1.1 }
   footer:has(.skip) .detail { margin-top: 0; font-size: 0.8rem; line-height: 1.15 }
   footer .skip { font-size: 0.8rem }
 }
 
 /* A skip may end the evening, and a second tap mustn't then land on the aunt's button. */
-@media (max-width: 24rem) { footer .skip { align-self: start; margin-top: 0.5rem } }
+@media (max-width: 24rem) and (max-width: 567px) { footer .skip { align-self: start; margin-top: 0.5rem } }

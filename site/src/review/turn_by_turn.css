@@ -1,4 +1,5 @@
-.replay { display: grid; grid-template-columns: 20rem minmax(0, 1fr); gap: 1rem 1.5rem; margin-top: 0.4rem }
+/* With large text, the commentary widens only if the garden has width to spare. */
+.replay { display: grid; grid-template-columns: max(320px, 26%) minmax(0, 1fr); gap: 1rem 24px; margin-top: 0.4rem }
 .window { display: grid; width: 100%; max-height: 72vh; overflow: clip; border-radius: 1rem }
 figcaption { margin-top: 0.4rem; color: var(--faded); font-size: 0.85rem }
 

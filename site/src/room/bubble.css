@@ -31,7 +31,7 @@
   padding: calc(4 * var(--unit)) calc(2 * var(--unit));
   border-radius: calc(13 * var(--unit));
   color: var(--ink);
-  font: 600 max(8px, 14 * var(--unit)) / 1.05 var(--font-sans);
+  font: 600 max(8px, 14 * var(--text-unit)) / 1.05 var(--font-sans);
   letter-spacing: -0.02em;
   text-align: center;
 }

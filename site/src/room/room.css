@@ -1,8 +1,11 @@
 .stage { container-type: size; display: grid; place-items: center; min-height: 0 }
 
-/* Everything in the room is measured in --unit, which is one unit of the floor plan. */
+/* Everything in the room is measured in --unit, which is one unit of the floor plan. Large text
+   around the room may take some of its height, so its own text goes by the unit that it would have
+   had. */
 .room {
   --unit: min(100cqw / var(--width), 100cqh / var(--height));
+  --text-unit: min(100cqw / var(--width), (100cqh + var(--lost-height, 0px)) / var(--height));
   position: relative;
   isolation: isolate;
   width: calc(var(--width) * var(--unit));
@@ -41,7 +44,7 @@
   border-radius: 0.3em;
   background: #fffaf0;
   color: var(--ink);
-  font: 600 max(11px, 19 * var(--unit)) / 1.35 var(--font-heading);
+  font: 600 max(11px, 19 * var(--text-unit)) / 1.35 var(--font-heading);
 }
 
 .guest :global(.figure) { transform-origin: 50% 100% }
