@@ -1,6 +1,7 @@
 import test_tabs { BrowserTab, css, open_tab, wait }
 import ../helpers {
-  across, headline, introduce, muddled_tea, open_review, open_tea, play, seating, tea_address,
+  across, contend, headline, introduce, muddled_tea, open_muted, open_review, open_tea, play,
+  seating, tea_address,
 }
 
 with test_tabs
@@ -47,6 +48,40 @@ test "a finished party keeps its review, and puts its score on the invitation" {
 test "the aunt says nothing before the end, even if the address asks" {
   tab = open_tab("{tea_address}&review=true")
   expect tab.count(css(".seated")) == 8 and tab.count(css(".scarf .stripe")) == 0
+}
+
+const review_address = "{tea_address}&review=true"
+
+const the_couples: [(Str, Str)] = [
+  ("Elsa", "Quinn"), ("Otto", "Ada"), ("Lola", "Hugo"), ("Parisa", "Femi"),
+]
+
+test "an evening that came by a review's address keeps its last dance, and then its review" {
+  tab = open_muted(review_address)
+  play(tab, the_couples)
+  wait(1m)
+  expect headline(tab) == "Everyone is dancing!"
+  tab.click("Hear from Aunt Tilly")
+  expect tab.texts(css("dd")) == ["4", "0", "0"]
+  tab.reload()
+  listed = open_tab("/")
+  listed.click(css("section a"))
+  for window in [tab, open_tab(review_address), listed] {
+    expect window.texts(css("dd")) == ["4", "0", "0"]
+  }
+}
+
+test "a contest that came by a review's address keeps its last dance after a skip" {
+  tab = open_muted("{tea_address}&rival=true&review=true")
+  contend(tab, the_couples[..2])
+  introduce(tab, "Lola", "Parisa")
+  wait(7500ms)
+  expect headline(tab) == "Winnie scores! Hugo and Lola are off to dance."
+  tab.click("Skip to my turn")
+  wait(1m)
+  expect headline(tab) == "Everyone is dancing!"
+  tab.click("Hear from Aunt Tilly")
+  expect tab.texts(css(".result")) == ["It's a draw, 2 to 2."]
 }
 
 test "two tabs at different parties both keep their place" {
