@@ -84,6 +84,37 @@ test "a contest that came by a review's address keeps its last dance after a ski
   expect tab.texts(css(".result")) == ["It's a draw, 2 to 2."]
 }
 
+// What the player may do before each match, and after the last.
+type Detour = stay | reload | leave_and_come_back | use_another_tab
+type Detours = List<Detour> where it.size == 5
+
+test "however you came to an evening in play, the garden stays until you ask for the review" (
+  has_rival: Bool,
+  address_asks: Bool,
+  detours: Detours,
+) {
+  set_time_limit(5m)
+  address = "{tea_address}&rival={has_rival}&review={address_asks}"
+  tab = open_muted(address)
+  for at, detour in detours {
+    if detour == :reload { tab.reload() }
+    if detour == :leave_and_come_back {
+      tab.click("Leave the party")
+      tab.back()
+    }
+
+    if the_couples.get(at) is some(couple) {
+      play(if detour == :use_another_tab { open_muted(address) } else { tab }, [couple])
+    }
+
+    expect tab.count(css(".garden")) == 1 and tab.count(css(".review")) == 0
+  }
+
+  expect headline(tab) == "Everyone is dancing!"
+  tab.click("Hear from Aunt Tilly")
+  expect tab.count(css(".garden")) == 0 and tab.count(css(".review")) == 1
+}
+
 test "two tabs at different parties both keep their place" {
   (tea, supper) = (open_tea(), open_tab("/?party=supper&seed=1"))
   introduce(tea, "Elsa", "Otto")
