@@ -44,6 +44,14 @@ view Page(
 view Visit(occasion: Occasion, edit wants_review: Bool) {
   live stay = visiting.visit(occasion)
 
+  // An address can only ask for the review of an evening that's over. If it went on asking, the
+  // review would take the garden's place at the last dance.
+  task forget_early_request {
+    run while @wants_review and @stay.evening.phase != :over
+
+    @wants_review = false
+  }
+
   <title>"{title(occasion.party)} · The Aunts Remember Everyone"</title>
   if @wants_review and @stay.evening.phase == :over {
     <Review evening={@stay.evening} people={@stay.people} occasion={occasion}/>

@@ -84,6 +84,17 @@ test "a contest that came by a review's address keeps its last dance after a ski
   expect tab.texts(css(".result")) == ["It's a draw, 2 to 2."]
 }
 
+test "Back returns to a review from the next evening, and isn't trapped by a review's address" {
+  tab = open_review(the_couples)
+  tab.click("Play again")
+  tab.back()
+  expect tab.texts(css("dd")) == ["4", "0", "0"] and tab.address() == review_address
+  tab.visit("/?party=supper&seed=1&review=true")
+  expect tab.address() == "/?party=supper&seed=1"
+  tab.back()
+  expect tab.texts(css("dd")) == ["4", "0", "0"]
+}
+
 // What the player may do before each match, and after the last.
 type Detour = stay | reload | leave_and_come_back | use_another_tab
 type Detours = List<Detour> where it.size == 5
