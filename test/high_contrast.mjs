@@ -106,11 +106,7 @@ async function checkEveryPatch(tab) {
   await tab.click("Elsa");
   await tab.click("Lola");
   await checkScreen();
-  await tab.wait(16);
-  await tab.play("Ada Quinn");
-  await tab.wait(16);
-  await tab.play("Elsa Quinn", "Femi Hugo");
-  await tab.wait(16);
+  await tab.finishContest();
   for (const label of ["Hear from Aunt Tilly", "All parties"]) {
     await tab.click(label);
     await checkScreen();

@@ -66,12 +66,7 @@ async function checkEveryScreen(tab) {
   await checkScreen("the help", isOfOneHeight);
   await tab.click("Back to the party");
   await tab.click("Lola");
-  for (const turn of ["Ada Quinn", "Elsa Quinn", "Femi Hugo"]) {
-    await tab.wait(16);
-    await tab.play(turn);
-  }
-
-  await tab.wait(16);
+  await tab.finishContest();
   await tab.click("Hear from Aunt Tilly");
   await checkScreen("the review", isOfOneHeight);
   await tab.click("All parties");

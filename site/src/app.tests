@@ -258,8 +258,7 @@ fn expect_room_to_skip(tab: BrowserTab, bubbles: Int = 0) {
 fn expect_whole_in_any_window(tab: BrowserTab) {
   wait(500ms)
   for (width, height) in window_sizes {
-    tab.resize(width, height)
-    window = BoundingBox { x: 0.0, y: 0.0, width: F64(width), height: F64(height) }
+    window = resize(tab, width, height)
     (pills, caption) = (tab.bounding_boxes(css(".pill")), tab.bounding_box(css("footer")))
     for box in pills + [caption] { expect is_within(box, window) }
     for box in tab.bounding_boxes(css("footer :is(p, button)")) { expect is_within(box, caption) }
@@ -280,8 +279,7 @@ test "all through a move, the tables are in the window, and bubbles and dancers 
   wait(1s)
 
   for (width, height) in [(568, 320), (320, 568)] {
-    tab.resize(width, height)
-    window = BoundingBox { x: 0.0, y: 0.0, width: F64(width), height: F64(height) }
+    window = resize(tab, width, height)
     for _ in 0..8 {
       wait(200ms)
       for cloth in tab.bounding_boxes(css(".cloth")) { expect is_within(cloth, window) }

@@ -145,6 +145,16 @@ class Tab {
     }
   }
 
+  // Plays out the contest at the tea with seed 1, once Elsa has been introduced to Lola.
+  async finishContest() {
+    for (const turn of ["Ada Quinn", "Elsa Quinn", "Femi Hugo"]) {
+      await this.wait(16);
+      await this.play(turn);
+    }
+
+    await this.wait(16);
+  }
+
   // The review of a tea in which a match is knowable on each turn but the first.
   async openReview() {
     await this.open("?party=tea&seed=1");

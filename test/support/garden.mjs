@@ -10,6 +10,8 @@ export function checkGardens({ fontSize }) {
       await keepPicturesUp(tab);
       await tab.click("Elsa");  // These two sit just below the top bar.
       await tab.click("Ada");
+
+      // The top bar is at its widest in a very long evening.
       await tab.run(() => {
         [...document.querySelectorAll("header span")].find(it => it.textContent === "1 turn").textContent = "888 turns";
       });
@@ -27,10 +29,12 @@ export function checkGardens({ fontSize }) {
   });
 }
 
-// Returns the markup of every kind of caption, each with the longest words that it could have.
+// Returns the markup of every kind of caption, with the longest name, thing and lines of chat.
 // They're collected by playing, so a new kind is included without being listed here.
-export async function collectCaptions(tab) {
+async function collectCaptions(tab) {
   const seen = new Set();
+
+  // Between them, these three seeds deal all ten things.
   for (const [query, isUnhurried] of [["seed=1", false], ["seed=2&rival=true", false], ["seed=4&rival=true", true]]) {
     await tab.setWindow({ width: 1280, height: 800 });
     await tab.open(`?party=wedding&${query}`);
