@@ -7,10 +7,11 @@ forgetting.
 
 It's written in Stet, whose pages are experimental. It has been tried only in Chromium.
 
-    stet run --watch    # serves it at http://127.0.0.1:8080, and needs Node 22.15 or later
-    stet test           # runs the tests, a few of them in Chromium
-    stet prove          # proves the claims
-    stet release        # writes the site to site/dist
+    stet run --watch     # serves it at http://127.0.0.1:8080, and needs Node 22.15 or later
+    stet test            # runs the tests, a few of them in Chromium
+    stet test --scripts  # also checks every caption, large text and high contrast
+    stet prove           # proves the claims
+    stet release         # writes the site to site/dist
 
 ## Playing
 
@@ -20,8 +21,8 @@ pick, and a switch in the help takes that clock away. A pick in their first half
 so that a double click can't hide them. A bubble may cover the name of the guest behind it.
 
 Every three or four turns, two guests change tables. Their walk waits while the tab is hidden or the
-help is open. The help pauses only its own window, and a walk that's shown in any window of the
-party counts as seen.
+help is open. The help always opens at its title. It pauses only its own window, and a walk or a
+miss that's shown in any window of the party counts as seen.
 
 The tables have one arrangement for a tall window, and another for a wide one. If the window changes
 between an evening's first chat and its end, as when a phone is turned, the garden is rescaled at
@@ -33,13 +34,18 @@ move is no turn. The supper's tables keep their rows and columns, so they need n
 **An evening that's opened or reloaded starts in the arrangement that suits the window,** even if it
 was last seen in the other one.
 
+An evening that ends in front of you stays in the garden until you press the button to hear from the
+aunt. A review's address, which has `&review=true`, goes straight to the review of an evening that
+you've finished. For any other it opens the garden, and that part of the address is dropped.
+
 The review has a stripe for each turn, which replays the garden with all that you'd been shown by
 then. A gold thread joins each knowable couple there, and passes behind faces and names. The review
 also lists the near matches that tempted you, and charts how long each couple waited.
 
 The address names the party, so a friend who opens it meets the same guests. The browser keeps your
-last twelve evenings, and your best at each party, which is the one with the least forgetting. Two
-tabs at the same address play the same evening.
+last twelve evenings, finished or not, so a thirteenth drops the oldest without warning. It also
+keeps your best at each party, which is the one with the least forgetting. Two tabs at the same
+address play the same evening.
 
 "Your evenings", under the invitations, has a line for each one that's kept. An unfinished evening
 gives its turns and couples, and leads back into the garden. A finished one gives its turns and how
@@ -47,6 +53,19 @@ often you forgot, and leads to its review. The evening with the latest step come
 one isn't a step. A step is a pick, yours or Winnie's, or the end of an introduction or a swap, so
 an evening that you left in the middle of one does come first once you've watched it out. "Carry on"
 goes by the same order, and offers only the latest evening at each party, with or without Winnie.
+
+## Windows, large text and high contrast
+
+The game fits any window that's at least **320 by 454, 412 by 430, 568 by 320 or 640 by 280,** with
+the browser's **font size at up to 24.** The garden's buttons, its score and the whole caption are
+then in sight without scrolling, the caption hides no guest or picture, and no screen scrolls
+sideways.
+
+Text grows with the font size only as far as the window has room, and is never smaller for it. So
+a size of 24 gives about 19 in a window that's 375 wide, and the usual 16 in one that's 320.
+
+With the system's forced colors, the scarf's bobbles and the waiting chart's bands are a darker gold
+with an outline. The chart's dots, and the bar of time left, take the system's color for text.
 
 ## Taking on Cousin Winnie
 
@@ -76,6 +95,10 @@ and that miss is shown and held like any other of hers.
 **A skip never shortens a walk or a move of the tables,** since guests change places only in full
 view. The button shows as pressed meanwhile, and she goes on afterward. A press belongs to its
 window and isn't saved, so a reload during that wait calls for another.
+
+**If a skip ends the evening, a second press may land on the aunt's button.** Enter does so in any
+window, since the focus moves there. A click or a tap can only in a window that's under 540 wide and
+at most 480 high.
 
 **The review** opens with the result. Her turns have a stripe and a replay, but no verdict. The
 three figures, the temptations and what was knowable cover only your turns, with her chats counting
@@ -186,9 +209,8 @@ takes a turn of yours.**
   skip lasts until she misses or everyone is dancing, and no longer.
 - Only tested: that the button, the key and the clock go by those rules, and that a skip waits for
   the help and the tables, and works across two tabs. At each party, a skipped contest is compared
-  with a watched one, for its misses, swaps, diary and review. In windows from 320 by 568 or 568 by
-  320, the button hides nothing, and isn't where the aunt's appears, so a double click can't leave
-  the garden. A second press of Enter can, if the skip ended the evening.
+  with a watched one, for its misses, swaps, diary and review. The button hides nothing, and isn't
+  where the aunt's appears, except in the small windows named above.
 - Not tested: a skip plays only the tune of the step where it stops.
 
 **Each couple counts for just the one who introduced them, and you're never blamed for her turns.**
@@ -218,9 +240,21 @@ takes a turn of yours.**
 
 Page tests play whole evenings, and compare the captions, figures and drawings with answers worked
 out by hand, including the replay of every turn of a tea. They also check that the replay's threads
-are behind the guests, and that the garden fits nine sizes of window, down to 320 by 568, 568 by 320
-and 640 by 280. One that's both narrow and short, such as 320 by 480, cuts off the caption, which is
-a bug (see REVIEWS.md).
+are behind the guests.
+
+**What you can see is only tested, and never proved.**
+- The garden stays until you ask for the review, through random reloads, returns and other tabs.
+- The help opens at its title in 32 windows, and the keys or a finger reach its end.
+- Every kind of caption is tried with the longest name, thing and lines of chat, at font sizes 16
+  and 24. The windows are the smallest ones above, and those on each side of every change of layout.
+  That was with the Liberation fonts. In a wider typeface the caption's box grows to hold its words,
+  and the guests may then shift a little.
+- At font sizes 17 and 24, no screen scrolls sideways, and no text is smaller than at 16.
+- With dark and light forced colors, pictures of the page show that each bobble, dot and band is in
+  its place, with a contrast of at least 3 to 1. Those are Chromium's colors, and no other theme's.
+
+The last three are scripts in test/, which drive Chromium from Node, since a page test can't change
+the font size or force colors.
 
 The tunes are tested as lists of notes, and nobody has listened to them. None is played until the
 page has had a click or a key, which isn't tested. No rule here rests on a check at run time, though

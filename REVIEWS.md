@@ -1,5 +1,9 @@
 # Reviews
 
+Nothing below is open. Both bugs are fixed, and so are the points on a review's address, high
+contrast and large text. The owner settled the others with no change, and README.md gives them as
+limits.
+
 ## 2027-01-09, at 2464c6e
 
 One small bug, in the layout. None was found in the rules, the aunt's review, Winnie, skipping or
