@@ -72,6 +72,10 @@ pub const muddled_tea: [(Str, Str)] = [
   ("Otto", "Ada"),      // 11. Remembered.
 ]
 
+// The same near match ten times over, and then the four couples.
+pub const stubborn_tea: List<(Str, Str)> = List<(Str, Str)>.filled(10, ("Elsa", "Ada"))
+  + [("Elsa", "Quinn"), ("Otto", "Ada"), ("Lola", "Hugo"), ("Parisa", "Femi")]
+
 // Your turns in two contests at this tea.
 pub const drawn_tea: [(Str, Str)] = [("Elsa", "Otto"), ("Hugo", "Lola"), ("Parisa", "Femi")]
 

@@ -172,6 +172,25 @@ test "each of Winnie's picks is a step, which puts her evening first" {
   }
 }
 
+test "a contest that was left has its line, and is stored in the form that it always had" {
+  tab = open_contest()
+  play(tab, [("Elsa", "Quinn")])
+  tab.click("Leave the party")
+  expect lines(tab) == ["Afternoon tea 1 turn, 1 couple to Winnie's 0"]
+  expect tab.stored(:local, "diary")
+    == `{"entries":[{"party":"tea","seed":1,"has_rival":true,`
+      + `"steps":[{"chat":0},{"chat":2},"move_on"]}],"bests":[]}`
+}
+
+test "a finished evening and its best are stored in the form that they always had" {
+  tab = open_review([("Elsa", "Quinn"), ("Otto", "Ada"), ("Lola", "Hugo"), ("Parisa", "Femi")])
+  expect tab.stored(:local, "diary")
+    == `{"entries":[{"party":"tea","seed":1,"has_rival":false,"steps":[{"chat":0},{"chat":2},`
+      + `"move_on",{"chat":1},{"chat":3},"move_on",{"chat":4},{"chat":6},"move_on",{"chat":5},`
+      + `{"chat":7},"move_on"],"score":{"forgotten":0,"turns":4}}],`
+      + `"bests":[{"party":"tea","score":{"forgotten":0,"turns":4}}]}`
+}
+
 // The page wrote this before it had the list.
 const old_diary =
   `{"entries":[{"party":"wedding","seed":1,"steps":[{"chat":0},{"chat":9},"move_on"]},`

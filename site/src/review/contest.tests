@@ -1,5 +1,5 @@
-import test_tabs { BrowserTab, css }
-import ../helpers { contend, drawn_tea, lost_tea, open_contest }
+import test_tabs { BrowserTab, css, wait }
+import ../helpers { contend, drawn_tea, headline, introduce, lost_tea, open_contest, play, seating }
 
 with test_tabs
 
@@ -66,6 +66,31 @@ test "a loss, in which three couples were let slip" {
     "Winnie introduced Parisa to Hugo.",
     "Winnie introduced Lola to Hugo.",
     "Winnie introduced Parisa to Femi.",
+  ]
+}
+
+test "a win, in a contest that was left and carried on" {
+  tab = open_contest()
+  play(tab, [("Elsa", "Quinn")])
+  tab.click("Leave the party")
+  tab.click(css(".evening a"))
+  introduce(tab, "Otto", "Lola")
+  wait(8s)
+  expect headline(tab) == "Winnie scores! Ada and Otto are off to dance."
+  wait(5s)
+  expect headline(tab) == "Winnie misses. Parisa and Hugo discuss the weather."
+
+  // That was the fourth turn, but the four singles share a table.
+  wait(3500ms)
+  expect headline(tab) == "Who's next?" and seating(tab) == "Lola Parisa Hugo Femi"
+  contend(tab, [("Lola", "Hugo"), ("Parisa", "Femi")])
+  tab.click("Hear from Aunt Tilly")
+  expect tab.texts(css(".result")) == ["You win, 3 to 1."]
+  expect tab.texts(css(".wait")) == [
+    "You found them by luck on turn 1",
+    "Matched by Winnie on turn 3",
+    "Matched by you at once, on turn 5",
+    "Knowable on turn 5, matched by you on 6",
   ]
 }
 

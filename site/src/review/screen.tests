@@ -1,5 +1,5 @@
 import test_tabs { css }
-import ../helpers { muddled_tea, open_muted, open_review, perfect_tea, play }
+import ../helpers { muddled_tea, open_muted, open_review, perfect_tea, play, stubborn_tea }
 
 with test_tabs
 
@@ -50,4 +50,33 @@ test "the wedding's review reasons about all eighteen guests" {
   expect tab.count(css(".unheard")) == 15 and tab.count(css(".couple")) == 9
   tab.click("Turn 11: Worked out")
   expect tab.texts(css(".knowable li")) == ["Knowable: Nia and Kofi"]
+}
+
+test "a supper without a miss is luck until the last couple, and is the supper's best" {
+  tab = open_muted("/?party=supper&seed=1")
+  play(tab, [
+    ("Elsa", "Parisa"), ("Otto", "Milo"), ("Quinn", "Iris"), ("Ada", "Rosa"), ("Lola", "Jun"),
+    ("Hugo", "Femi"),
+  ])
+
+  tab.click("Hear from Aunt Vera")
+  for turn in 1..=5 { expect tab.is_visible("Turn {turn}: Good luck") }
+  expect tab.is_visible("Turn 6: Worked out")
+  expect tab.texts(css(".comparison"))
+    == ["You took 6 turns. Meeting the guests in the same order, she'd have taken 6 too."]
+
+  tab.click("All parties")
+  expect tab.texts(css("li.at-supper .best")) == ["Best: forgot nothing in 6 turns"]
+  expect tab.count(css(".best")) == 1
+}
+
+test "a near match that's tried ten times is bad luck once, and then a temptation" {
+  tab = open_review(stubborn_tea)
+  expect tab.texts(css("dd")) == ["4", "1", "9"]
+  expect tab.texts(css(".opinion, .comparison")) == [
+    "“Well, they all found each other in the end.”",
+    "You took 14 turns. Meeting the guests in the same order, she'd have taken 5.",
+  ]
+  expect tab.texts(css(".temptation :is(h3, .when, strong)"))
+    == ["Elsa and Ada", "Turns 2, 3, 4, 5, 6, 7, 8, 9, 10", "9 times"]
 }

@@ -1,5 +1,5 @@
 import test_tabs { BrowserTab, css }
-import ../helpers { across, muddled_tea, open_review, perfect_tea }
+import ../helpers { across, down, muddled_tea, open_review, perfect_tea, stubborn_tea }
 
 with test_tabs
 
@@ -75,6 +75,22 @@ test "the flashback seats the guests where they were on that turn" {
   show_turn(tab, 5)
   expect across(tab, "Parisa") == elsas_chair
   expect across(tab, "Elsa") != elsas_chair
+}
+
+// How many guests are in each row, from the top.
+fn row_sizes(tab: BrowserTab) -> List<Int> {
+  levels = tab.texts(css(".place-card")).map(name => down(tab, name).to_int_clamped(0, 9999))
+  var sizes = Map<Int, Int>()
+  for level in levels.sorted() { sizes.get_or_insert(level, 0) += 1 }
+  sizes.values()
+}
+
+test "the flashback is rearranged at once when the window changes, and keeps its turn" {
+  tab = open_review(stubborn_tea)
+  show_turn(tab, 3)
+  expect row_sizes(tab) == [8]
+  tab.resize(375, 667)
+  expect row_sizes(tab) == [4, 4] and tab.is_visible("Turn 3 of 14")
 }
 
 const at_first = "Elsa Otto Quinn Ada Lola Parisa Hugo Femi"
