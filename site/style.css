@@ -1,4 +1,5 @@
 @import "stet/look";
+@import "./large_text.css";
 
 @palette { color: #a8325a; gray: warm }
 
@@ -19,11 +20,6 @@
   --radius: 0.75rem;
   --font-size: 1rem;
 }
-
-/* Text follows the browser's font size, but stops growing before the window is fewer rems across or
-   down than its layout needs. It never stops below the usual 16px. */
-:root { --rems-across: 20; --rems-down: 1; --growth: max(0px, 1rem - 16px) }
-html { font-size: min(1rem, max(16px, min(100vw / var(--rems-across), 100svh / var(--rems-down)))) }
 
 html, body { background: var(--paper); color: var(--ink) }
 

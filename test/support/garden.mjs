@@ -97,17 +97,24 @@ const smallest = [
 // A layout is most crowded at its edges, which are read from the page's own media queries.
 export async function crowdedWindows(tab, fontSize) {
   const styles = (await tab.texts("style")).join("");
-  const sizes = (side, ...more) => {
-    const limits = [...styles.matchAll(RegExp(`(?:max-${side}:|${side} *<=) *([\\d.]+)(px|rem)`, "g"))]
-      .map(([, length, unit]) => Math.floor(length * (unit === "px" ? 1 : fontSize)));
-
-    return [...new Set([...smallest.map(it => it[side]), ...limits.flatMap(it => [it, it + 1]), ...more])];
-  };
+  const sizes = (side, ...more) =>
+    [...new Set([...smallest.map(it => it[side]), ...readEdges(styles, side, fontSize), ...more])];
 
   return sizes("width", 1366)
     .flatMap(width => sizes("height", 650, 1024).map(height => ({ width, height, fontSize, isTouch: width < 1366 })))
     .filter(it => smallest.some(least => it.width >= least.width && it.height >= least.height))
     .sort((a, b) => a.width / a.height - b.width / b.height);  // So the tables are moved only once.
+}
+
+// Returns the pixel on each side of every limit on the "width" or the "height", however it's written.
+function readEdges(styles, side, fontSize) {
+  const limits = (...forms) => forms
+    .flatMap(form => [...styles.matchAll(RegExp(form.replace("#", "([\\d.]+)(px|r?em)"), "g"))])
+    .map(([, length, unit]) => length * (unit === "px" ? 1 : fontSize));
+
+  const lasts = limits(`max-${side}: *#`, `${side} *(?:<=|>) *#`, `# *(?:<|>=) *${side}`).map(Math.floor);
+  const firsts = limits(`\\(min-${side}: *#`, `${side} *(?:>=|<) *#`, `# *(?:>|<=) *${side}`).map(Math.ceil);
+  return [...lasts.flatMap(it => [it, it + 1]), ...firsts.flatMap(it => [it - 1, it])];
 }
 
 async function keepPicturesUp(tab) {

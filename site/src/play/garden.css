@@ -1,11 +1,4 @@
-/* The layouts are chosen in pixels, since each has its own sizes of text, and a larger font size
-   mustn't bring on smaller ones. A rule that only makes room can go by rems. */
-html:has(.garden) { --rems-across: 40; --rems-down: 30 }
-@media (max-width: 640px) { html:has(.garden) { --rems-across: 20 } }
-@media (max-height: 480px) { html:has(.garden) { --rems-across: 36; --rems-down: 20 } }
-
 .garden {
-  --lost-height: calc(10.5 * var(--growth));  /* The top bar and the caption take up to 10.5rem. */
   display: grid;
   grid-template: auto minmax(0, 1fr) auto / minmax(0, 1fr);
   height: 100dvh;

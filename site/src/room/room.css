@@ -1,11 +1,10 @@
 .stage { container-type: size; display: grid; place-items: center; min-height: 0 }
 
-/* Everything in the room is measured in --unit, which is one unit of the floor plan. Large text
-   around the room may take some of its height, so its own text goes by the unit that it would have
-   had. */
+/* Everything in the room is measured in --unit, which is one unit of the floor plan. Its text has a
+   unit of its own, which large_text.css may enlarge. */
 .room {
   --unit: min(100cqw / var(--width), 100cqh / var(--height));
-  --text-unit: min(100cqw / var(--width), (100cqh + var(--lost-height, 0px)) / var(--height));
+  --text-unit: var(--unit);
   position: relative;
   isolation: isolate;
   width: calc(var(--width) * var(--unit));
