@@ -1,4 +1,5 @@
-// Checks that the garden fits a window, whichever caption it's showing.
+// Checks that the garden fits a window, whichever caption it's showing. site/src/layout.tests says
+// what the page tests add to this.
 import { deepEqual } from "node:assert/strict";
 import { withTab } from "./chromium.mjs";
 
