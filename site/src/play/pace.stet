@@ -1,6 +1,5 @@
-// How long each phase stays in view, which step the clock takes when its time is up, what a skip
-// leaves out, and how fast the tables are moved.
-import ../room/floor_plan { Shape }
+// How long each phase stays in view, which step the clock takes when its time is up, and what a
+// skip leaves out.
 import ../rules/evening { Evening, Step }
 import ../rules/turns { Player, Turn }
 
@@ -16,8 +15,6 @@ const winnies_miss_holds_for = 2s
 // Guests who swap stand for a moment, to catch the eye, before they set off.
 pub const standing_time = 900ms
 pub const walking_time = 2s
-
-pub const moving_time = 1500ms
 
 // A longer gap between frames means that the page was hidden or stalled, so it's cut to this.
 const longest_frame_ms = 100
@@ -149,28 +146,6 @@ pub fn whose_turn(evening: Evening, watched: Duration) -> Player {
 
   :introduced(turn) = evening.phase else return evening.picker()
   if turn.by == :winnie and watched >= winnies_miss_holds_for { evening.picker() } else { turn.by }
-}
-
-// Where the tables are is given as the time that it takes to move them there from the tall
-// arrangement. This is where they belong in a window of this shape.
-pub fn tables_for(shape: Shape) -> Duration {
-  claim result == if shape == :wide { 1500ms } else { 0s }
-
-  if shape == :wide { moving_time } else { 0s }
-}
-
-// Where the tables are once they've been watched for a little longer.
-pub fn move_tables(from: Duration, shape: Shape, watched: Duration) -> Duration {
-  require watched >= 0s
-
-  // They come nearer to their places by just the time that was watched, until they're there.
-  spec to = tables_for(shape)
-  claim result == if from < to { min(from + watched, to) } else { max(from - watched, to) }
-
-  // However the window has changed, they never jump.
-  claim from - watched <= result <= from + watched
-
-  min(max(tables_for(shape), from - watched), from + watched)
 }
 
 // How much of the gap between two frames counts as having been watched.

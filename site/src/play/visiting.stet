@@ -1,6 +1,5 @@
 // The player's visit to one party: the evening's state, and the timing of what they see.
 import ../art/people { cast }
-import ../room/floor_plan { FloorPlan, is_rearranged }
 import ../rules/diary { Entry }
 import ../rules/evening { Evening, Step }
 import ../rules/occasion { Occasion }
@@ -8,12 +7,12 @@ import ../rules/party { Guest }
 import ../rules/standing { score }
 import ../rules/turns { Turn }
 import ../saved
-import ../viewport
 import ./chimes
 import ./pace {
-  does_skip_last, frame_time, is_left_out, move_tables, moving_time, standing_time, step_due,
-  tables_for, walking_time,
+  does_skip_last, frame_time, is_left_out, standing_time, step_due,
+  walking_time,
 }
+import ./table_mover { table_mover }
 import ./tunes { tune }
 
 // An introduction can't be cut shorter than this, so a double click doesn't hide it unseen.
@@ -41,18 +40,9 @@ pub helper visit(occasion: Occasion) {
   pub live time_left = @duration.map(whole => 1.0 - share(@watched, whole))
   pub live walked = share(@watched - standing_time, walking_time)
 
-  // The garden is drawn from where the tables are, which may lag behind the window's shape.
-  var tables = tables_for(viewport.shape)
-  pub live plan = FloorPlan { party: occasion.party, wideness: share(@tables, moving_time) }
-  pub live are_tables_moving = @tables != tables_for(viewport.shape)
-
-  // There's no need to show a move if nobody changes rows, or there are no places to remember.
-  task rearrange_at_once {
-    run while not (is_rearranged(occasion.party) and @evening.is_in_play())
-    restart on viewport.shape
-
-    @tables = tables_for(viewport.shape)
-  }
+  live tables = table_mover(occasion.party, @evening.is_in_play())
+  pub live plan = @tables.plan
+  pub live are_tables_moving = @tables.are_moving
 
   // Time is counted in frames, which a hidden tab doesn't get, so nothing happens unseen.
   task keep_time {
@@ -67,7 +57,7 @@ pub helper visit(occasion: Occasion) {
       frame = frame_time(now - last_frame)
       last_frame = now
       if @are_tables_moving {
-        @tables = move_tables(@tables, viewport.shape, frame)
+        @tables.move(frame)
         continue
       }
 

@@ -7,9 +7,11 @@ pub data Point { x: F64, y: F64 }
 
 pub type Shape = wide | tall
 
-// The garden has an arrangement for each shape of window. This is 0 for the tall one, 1 for the
-// wide one, and in between while the tables are on their way.
-pub type Wideness = F64 where 0.0 <= it <= 1.0
+// The garden has an arrangement for each shape of window. This is how far the tables have come from
+// the tall one toward the wide one, in the milliseconds that it takes to move them.
+pub type Wideness = Int where 0 <= it <= fully_wide
+
+pub const fully_wide = 1500
 
 pub data FloorPlan { party: Party, wideness: Wideness }
 
@@ -17,8 +19,13 @@ const first_row = 292.0
 const row_gap = 228.0
 
 pub fn FloorPlan.suiting(party: Party, shape: Shape) -> FloorPlan {
-  FloorPlan { party, wideness: if shape == :wide { 1.0 } else { 0.0 } }
+  claim result.party == party and result.wideness == if shape == :wide { 1500 } else { 0 }
+
+  FloorPlan { party, wideness: if shape == :wide { fully_wide } else { 0 } }
 }
+
+// From 0 in the tall arrangement to 1 in the wide one.
+pub fn FloorPlan.progress(self) -> F64 { F64(@wideness) / F64(fully_wide) }
 
 data Arrangement { columns: Size, width: F64, chair_gap: F64 }
 
@@ -46,12 +53,12 @@ fn FloorPlan.tall(self) -> Arrangement { arrangement(@party, :tall) }
 fn FloorPlan.wide(self) -> Arrangement { arrangement(@party, :wide) }
 
 // What a distance across the garden is now, given what it is in each arrangement.
-fn FloorPlan.across(self, tall: F64, wide: F64) -> F64 { tall + (wide - tall) * ease(@wideness) }
+fn FloorPlan.across(self, tall: F64, wide: F64) -> F64 { tall + (wide - tall) * ease(@progress()) }
 
 // The same for a distance down it. A table that changes rows pulls out into the aisle between them
 // at the start, and pulls in at the end, so that it passes the others without hiding a face.
 fn FloorPlan.down(self, tall: F64, wide: F64) -> F64 {
-  (pulled_out, pulled_in) = (ease(@wideness / 0.3), ease((@wideness - 0.7) / 0.3))
+  (pulled_out, pulled_in) = (ease(@progress() / 0.3), ease((@progress() - 0.7) / 0.3))
   tall + (wide - tall) * (pulled_out + pulled_in) / 2.0
 }
 

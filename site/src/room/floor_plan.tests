@@ -23,7 +23,7 @@ test "chairs are numbered left to right, and row by row" (party: Party, shape: S
 test "all the way between the arrangements, each table is in the garden, and no face is on another" {
   plan = FloorPlan {
     party: each(Party.tea, :supper, :wedding),
-    wideness: F64(each(0..=150)) / 150.0,
+    wideness: each(0..=150) * fully_wide / 150,
   }
 
   for table in 0..plan.party.tables {
@@ -41,7 +41,11 @@ test "all the way between the arrangements, each table is in the garden, and no 
 }
 
 test "every couple has its own place on the dance floor" {
-  plan = FloorPlan { party: each(Party.tea, :supper, :wedding), wideness: F64(each(0..=10)) / 10.0 }
+  plan = FloorPlan {
+    party: each(Party.tea, :supper, :wedding),
+    wideness: each(0..=10) * fully_wide / 10,
+  }
+
   (left, right) = plan.dance_floor()
   for couple in 0..plan.party.guest_count() / 2 {
     at = plan.dancer(couple, true)

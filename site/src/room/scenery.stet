@@ -52,8 +52,8 @@ view DanceFloor(plan: FloorPlan) {
     back = left + 30.0 + (right - left - 60.0) * share
     <path class="seam" d="M{back} 164L{left + (right - left) * share} 218"/>
   }
-  if plan.wideness > 0.0 {
-    <g transform="translate({right + 78.0} 212)" opacity={plan.wideness}>
+  if plan.wideness > 0 {
+    <g transform="translate({right + 78.0} 212)" opacity={plan.progress()}>
       <path d="M-22 0l4-26M22 0l-4-26" stroke="#5b3526" stroke-width="5"/>
       <rect x="-28" y="-50" width="56" height="26" rx="4" fill="#8a4f33"/>
       <path d="M-20-53h34" stroke="#2c2230" stroke-width="4"/>

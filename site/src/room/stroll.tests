@@ -1,8 +1,12 @@
-import ./floor_plan { FloorPlan }
+import ./floor_plan { FloorPlan, fully_wide }
 import ../rules/party { Party }
 
 test "in any swap, wherever the tables are, both faces stay in the room and in sight" {
-  plan = FloorPlan { party: each(Party.tea, :supper, :wedding), wideness: F64(each(0..=20)) / 20.0 }
+  plan = FloorPlan {
+    party: each(Party.tea, :supper, :wedding),
+    wideness: each(0..=20) * fully_wide / 20,
+  }
+
   for one in 0..plan.party.guest_count() {
     for other in 0..one {
       if plan.party.table_of(one) == plan.party.table_of(other) { continue }

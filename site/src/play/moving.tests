@@ -1,10 +1,10 @@
 import test_tabs { BrowserTab, css, wait }
-import ./helpers {
+import ../helpers {
   across, down, headline, introduce, muddled_tea, number_in, open_muted, perfect_tea, play, seating,
   style_number,
 }
-import ./room/floor_plan { Point }
-import ./rules/party { Party }
+import ../room/floor_plan { Point }
+import ../rules/party { Party }
 
 with test_tabs
 
