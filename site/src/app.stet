@@ -2,8 +2,8 @@
 import widgets/toasts
 import ./home/invitations { Home }
 import ./occasions { title }
+import ./play/clock { step_due }
 import ./play/garden { Garden }
-import ./play/pace { step_due }
 import ./play/visiting
 import ./review/screen { Review }
 import ./rules/evening { Evening }

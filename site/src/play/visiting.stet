@@ -8,10 +8,9 @@ import ../rules/standing { score }
 import ../rules/turns { Turn }
 import ../saved
 import ./chimes
-import ./pace {
-  does_skip_last, frame_time, is_left_out, standing_time, step_due,
-  walking_time,
-}
+import ./clock { frame_time, step_due }
+import ./pace { standing_time, walking_time }
+import ./skipping { does_skip_last, is_left_out }
 import ./table_mover { table_mover }
 import ./tunes { tune }
 
@@ -33,7 +32,7 @@ pub helper visit(occasion: Occasion) {
 
   // The turns that had been taken when "Skip to my turn" was last pressed.
   var pressed_after: List<Turn>? = none
-  pub live can_skip = pace.can_skip(@evening)
+  pub live can_skip = skipping.can_skip(@evening)
   pub live is_skipping = @pressed_after is some(turns) and does_skip_last(@evening, turns)
 
   // These two run between 0 and 1.
