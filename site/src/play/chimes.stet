@@ -1,5 +1,8 @@
-// Plays a tune through the browser's Web Audio.
+// Plays each phase's tune through the browser's Web Audio.
 import browser
+import ../rules/evening { Phase }
+import ../saved
+import ./tunes { tune }
 
 const seconds_per_note = 0.14
 const ring_seconds = 0.7
@@ -7,7 +10,11 @@ const ring_seconds = 0.7
 // A browser allows sound only after a click or a key press, so this is made for the first note.
 var audio: AudioContext? = none
 
-pub fn play(pitches: [F64]) {
+pub fn announce(phase: Phase) {
+  if not saved.settings.is_muted { play(tune(phase)) }
+}
+
+fn play(pitches: [F64]) {
   if pitches.is_empty() or is_too_soon() { return }
   if @audio is none and window.supports("AudioContext") { @audio = AudioContext() }
   context = @audio else return

@@ -1,84 +1,50 @@
-// The player's visit to one party: the evening's state, and the timing of what they see.
+// The player's visit to one party. It turns their picks, and the time that they watch, into steps.
 import ../art/people { cast }
-import ../rules/diary { Entry }
-import ../rules/evening { Evening, Step }
+import ../rules/evening { Step }
 import ../rules/occasion { Occasion }
 import ../rules/party { Guest }
-import ../rules/standing { score }
 import ../rules/turns { Turn }
 import ../saved
 import ./chimes
-import ./clock { frame_time, step_due }
+import ./clock { step_due }
+import ./frames { frame_counter }
+import ./keeping { kept_evening }
 import ./pace { standing_time, walking_time }
 import ./skipping { does_skip_last, is_left_out }
 import ./table_mover { table_mover }
-import ./tunes { tune }
 
 // An introduction can't be cut shorter than this, so a double click doesn't hide it unseen.
 const shortest_look = 500ms
 
 pub helper visit(occasion: Occasion) {
-  live saved_steps = saved.diary.steps(occasion)
-  var steps = @saved_steps
-  pub var evening = Evening.after(occasion, @steps)
-  pub var is_paused = false
-  pub live people = cast(occasion.party.guest_count(), occasion.seed)
-
   // How long the present phase has been in view.
   var watched = 0s
+  pub var is_paused = false
+
+  live kept = kept_evening(occasion, on.catch_up: @watched = 0s)
+  pub live evening = @kept.evening
+  pub live people = cast(occasion.party.guest_count(), occasion.seed)
+
+  live tables = table_mover(occasion.party, @evening.is_in_play())
+  pub live plan = @tables.plan
+  pub live are_tables_moving = @tables.are_moving
 
   live duration = pace.duration(@evening, saved.settings.is_unhurried)
   pub live whose_turn = pace.whose_turn(@evening, @watched)
+
+  // These two run between 0 and 1.
+  pub live time_left = @duration.map(whole => 1.0 - share(@watched, whole))
+  pub live walked = share(@watched - standing_time, walking_time)
 
   // The turns that had been taken when "Skip to my turn" was last pressed.
   var pressed_after: List<Turn>? = none
   pub live can_skip = skipping.can_skip(@evening)
   pub live is_skipping = @pressed_after is some(turns) and does_skip_last(@evening, turns)
 
-  // These two run between 0 and 1.
-  pub live time_left = @duration.map(whole => 1.0 - share(@watched, whole))
-  pub live walked = share(@watched - standing_time, walking_time)
+  live does_time_count =
+    @are_tables_moving or @evening.phase is :introduced(_) | :swapping(_) or @duration is not none
 
-  live tables = table_mover(occasion.party, @evening.is_in_play())
-  pub live plan = @tables.plan
-  pub live are_tables_moving = @tables.are_moving
-
-  // Time is counted in frames, which a hidden tab doesn't get, so nothing happens unseen.
-  task keep_time {
-    run while not @is_paused
-      and (@are_tables_moving
-        or @evening.phase is :introduced(_) | :swapping(_)
-        or @duration is not none)
-
-    var last_frame = await Window.next_frame()
-    loop {
-      now = await Window.next_frame()
-      frame = frame_time(now - last_frame)
-      last_frame = now
-      if @are_tables_moving {
-        @tables.move(frame)
-        continue
-      }
-
-      @watched += frame
-
-      // A skip takes several steps in one frame, so that those in between are never drawn.
-      while step_due(@evening, @watched, saved.settings.is_unhurried, @is_skipping) is some(step) {
-        advance(step)
-      }
-    }
-  }
-
-  // Every tab at this party shows the same evening. One that stayed behind would have its guests in
-  // chairs that the player has since watched them leave.
-  task follow_other_tabs {
-    restart on @saved_steps
-
-    if @steps.starts_with(@saved_steps) { return }
-    @steps = @saved_steps
-    @evening = Evening.after(occasion, @steps)
-    @watched = 0s
-  }
+  live frames = frame_counter(@does_time_count and not @is_paused, on.frame: pass_time(value))
 
   pub fn set_paused(is_on: Bool) { @is_paused = is_on }
 
@@ -95,16 +61,25 @@ pub helper visit(occasion: Occasion) {
     if @can_skip and not @is_paused { @pressed_after = @evening.turns }
   }
 
+  // The evening waits while the tables are moved.
+  fn pass_time(frame: Duration) {
+    if @are_tables_moving { return @tables.move(frame) }
+    @watched += frame
+
+    // A skip takes several steps in one frame, so that those in between are never drawn.
+    while step_due(@evening, @watched, saved.settings.is_unhurried, @is_skipping) is some(step) {
+      advance(step)
+    }
+  }
+
   fn advance(step: Step) {
-    if not @evening.advance(step) { return }
+    if not @kept.advance(step) { return }
     @watched = 0s
-    @steps.push(step)
 
     // Another step follows in this frame, and only the last is saved and heard.
     if is_left_out(@evening, @is_skipping) { return }
-    Occasion { party, seed, has_rival } = occasion
-    saved.write(Entry { party, seed, has_rival, steps: @steps, score: score(@evening) })
-    if not saved.settings.is_muted { chimes.play(tune(@evening.phase)) }
+    @kept.save()
+    chimes.announce(@evening.phase)
   }
 }
 
