@@ -54,7 +54,7 @@ view Visit(occasion: Occasion, edit wants_review: Bool) {
 
   <title>"{title(occasion.party)} · The Aunts Remember Everyone"</title>
   if @wants_review and @stay.evening.phase == :over {
-    <Review evening={@stay.evening} people={@stay.people} occasion={occasion}/>
+    <Review evening={@stay.evening} people={@stay.people}/>
   } else {
     <Garden visit={@stay} on.review={@wants_review = true}/>
   }

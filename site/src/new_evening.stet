@@ -12,7 +12,7 @@ pub helper new_evening(party: Party) {
   // A link that's opened in another tab stays on this screen, and needs somewhere new to lead.
   // Both kinds of evening have the same guests, so either uses up the seed.
   task move_past_begun_evenings {
-    run while saved.diary.entries.any(entry => entry.party == party and entry.seed == @seed)
+    run while saved.diary.has_met(party, @seed)
     restart on @seed
 
     @seed = fresh_seed()

@@ -52,7 +52,7 @@ pub fn caption(
     }
     :over => Caption {
       headline: "Everyone is dancing!",
-      detail: if evening.has_rival {
+      detail: if evening.occasion.has_rival {
         final_score(count_couples(evening.turns))
       } else {
         "That took {evening.turns.size} turns."

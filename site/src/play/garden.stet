@@ -20,7 +20,7 @@ import ./visiting { visit }
 
 pub view Garden(visit: visit, on.review) {
   var keyboard = shortcuts.Listener()
-  live party = visit.evening.party
+  live party = visit.evening.occasion.party
   live commands = chat_commands(visit.people) + [skip_command]
 
   <main
@@ -36,13 +36,13 @@ pub view Garden(visit: visit, on.review) {
   >
     <TopBar evening={visit.evening} whose_turn={visit.whose_turn} on.help={visit.set_paused(true)}/>
     <Room plan={visit.plan}>
-      if visit.evening.has_rival { <Winnie mood={winnies_mood(visit.evening)}/> }
+      if visit.evening.occasion.has_rival { <Winnie mood={winnies_mood(visit.evening)}/> }
       <KnittingAunt aunt={aunt_at(@party)} rows={visit.evening.turns.size}/>
       <Guests visit={visit} plan={visit.plan}/>
     </Room>
     <CaptionBar visit={visit} on.review={on.review()}/>
     if visit.is_paused {
-      <Help has_rival={visit.evening.has_rival} on.close={visit.set_paused(false)}/>
+      <Help has_rival={visit.evening.occasion.has_rival} on.close={visit.set_paused(false)}/>
     }
   </main>
 }
@@ -76,14 +76,14 @@ view TopBar(evening: Evening, whose_turn: Player, on.help) {
       <a class="button ghost icon" href="?" aria-label="Leave the party">
         <Icon name={icons.arrow_left}/>
       </a>
-      <h1>{title(evening.party)}</h1>
+      <h1>{title(evening.occasion.party)}</h1>
     </div>
-    if evening.has_rival {
+    if evening.occasion.has_rival {
       <Scoreboard evening={evening} whose_turn={whose_turn}/>
     } else {
       <p class="pill progress">
         <span>{evening.turns.size.with_noun("turn", "turns")}</span>
-        <span>"{evening.couples()} of {evening.party.guest_count() / 2} couples"</span>
+        <span>"{evening.couples()} of {evening.occasion.party.guest_count() / 2} couples"</span>
       </p>
     }
     <div class="pill tools">
@@ -151,7 +151,7 @@ view CaptionBar(visit: visit, on.review) {
     }
     if visit.evening.phase == :over {
       <button class="primary" autofocus on.click={on.review()}>
-        "Hear from {aunt_at(visit.evening.party).label}"
+        "Hear from {aunt_at(visit.evening.occasion.party).label}"
       </button>
     }
     if visit.time_left is some(share) {

@@ -1,4 +1,5 @@
 // An evening as the browser keeps it: restored from the diary, saved there, and shared by all tabs.
+import format { Flat }
 import ../rules/diary { Entry }
 import ../rules/evening { Evening, Step }
 import ../rules/occasion { Occasion }
@@ -30,7 +31,6 @@ pub helper kept_evening(occasion: Occasion, on.catch_up) {
   }
 
   pub fn save() {
-    Occasion { party, seed, has_rival } = occasion
-    saved.write(Entry { party, seed, has_rival, steps: @steps, score: score(@evening) })
+    saved.write(Entry { occasion: Flat(occasion), steps: @steps, score: score(@evening) })
   }
 }

@@ -29,7 +29,7 @@ pub fn duration(evening: Evening, is_unhurried: Bool) -> Duration? {
 
 // Whose turn the garden says that it is. Your picks are ignored while it's Winnie's.
 pub fn whose_turn(evening: Evening, watched: Duration) -> Player {
-  claim if not evening.has_rival { result == :you }
+  claim if not evening.occasion.has_rival { result == :you }
 
   // Her turn lasts until a miss of hers has shown for two seconds, and yours until its pictures go.
   claim if evening.phase is :introduced(turn) {

@@ -8,7 +8,7 @@ import ../rules/review { Tally }
 import ../wording { final_score }
 
 pub view Summary(evening: Evening, tally: Tally, slipped: Int) {
-  live aunt = aunt_at(evening.party)
+  live aunt = aunt_at(evening.occasion.party)
   live couples = count_couples(evening.turns)
 
   <header>
@@ -20,12 +20,12 @@ pub view Summary(evening: Evening, tally: Tally, slipped: Int) {
     </div>
     <div>
       <h1 id="review" tabindex="-1">
-        if evening.has_rival { <span class="result">"{final_score(@couples)} "</span> }
+        if evening.occasion.has_rival { <span class="result">"{final_score(@couples)} "</span> }
         "{@aunt.label} puts down her knitting"
       </h1>
       <p class="opinion">"“{opinion(tally, @couples, slipped)}”"</p>
       <p class="comparison">
-        if evening.has_rival {
+        if evening.occasion.has_rival {
           {slips(slipped, @couples, tally)}
         } else {
           {comparison(evening.turns.size, par(evening.turns))}

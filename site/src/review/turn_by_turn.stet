@@ -13,13 +13,13 @@ import ./scarf { Scarf }
 
 pub view TurnByTurn(evening: Evening, people: [Person], notes: [Note]) {
   var selected: Size = notes.find_where(note => note.verdict.is_forgetting()) else 0
-  live plan = FloorPlan.suiting(evening.party, viewport.shape)
+  live plan = FloorPlan.suiting(evening.occasion.party, viewport.shape)
   live knowable = notes.count(note => not note.knowable.is_empty())
 
   <section>
     <h2>"Turn by turn"</h2>
     <p class="lead">
-      "She knitted a stripe for each turn. A match was knowable on {@knowable} of {if evening.has_rival { "yours" } else { "them" }}."
+      "She knitted a stripe for each turn. A match was knowable on {@knowable} of {if evening.occasion.has_rival { "yours" } else { "them" }}."
     </p>
     <Scarf notes={notes} selected={edit @selected}/>
     <div class="replay">
@@ -43,13 +43,13 @@ pub view TurnByTurn(evening: Evening, people: [Person], notes: [Note]) {
             <Icon name={icons.chevron_right}/>
           </button>
         </nav>
-        <Commentary note={notes[@selected]} people={people} aunt={aunt_at(evening.party)}/>
+        <Commentary note={notes[@selected]} people={people} aunt={aunt_at(evening.occasion.party)}/>
       </div>
       <figure>
         <div class="window" style.aspect-ratio={@plan.width() / @plan.height()}>
           <Flashback
             plan={@plan}
-            has_rival={evening.has_rival}
+            has_rival={evening.occasion.has_rival}
             people={people}
             earlier={evening.turns[..@selected]}
             note={notes[@selected]}

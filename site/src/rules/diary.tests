@@ -1,7 +1,9 @@
-fn begun(party: Party, seed: Int) -> Entry { Entry { party, seed, steps: [:chat(0)], score: none } }
+fn begun(party: Party, seed: Int, has_rival: Bool = false) -> Entry {
+  Entry { occasion: Flat(Occasion { party, seed, has_rival }), steps: [:chat(0)], score: none }
+}
 
-fn finished(forgotten: Int, turns: Int) -> Entry {
-  Entry { ..begun(:tea, turns), score: Score { forgotten, turns } }
+fn finished(forgotten: Int, turns: Int, has_rival: Bool = false) -> Entry {
+  Entry { ..begun(:tea, turns, has_rival: has_rival), score: Score { forgotten, turns } }
 }
 
 test "the best evening has the least forgetting, and then the fewest turns" {
@@ -27,28 +29,28 @@ test "the thirteenth evening pushes out the oldest, but not its score" {
   diary.write(finished(0, 4))
   for seed in 1..=11 { diary.write(begun(:supper, seed)) }
   diary.write(begun(:supper, 11))
-  expect diary.steps(finished(0, 4).occasion()) == [:chat(0)]
+  expect diary.steps(finished(0, 4).occasion.value) == [:chat(0)]
   diary.write(begun(:supper, 12))
-  expect diary.steps(finished(0, 4).occasion()) == [] and diary.best(:tea) is not none
+  expect diary.steps(finished(0, 4).occasion.value) == [] and diary.best(:tea) is not none
 }
 
 test "a contest has a place of its own beside the same seed played alone, and sets no best" {
   var diary = Diary()
   (alone, contest) =
-    (begun(:tea, 4), Entry { ..finished(0, 4), has_rival: true, steps: [:chat(1)] })
+    (begun(:tea, 4), Entry { ..finished(0, 4, has_rival: true), steps: [:chat(1)] })
   for entry in [alone, contest] { diary.write(entry) }
   expect diary.entries == [contest, alone] and diary.best(:tea) is none
-  expect diary.steps(alone.occasion()) == [:chat(0)]
+  expect diary.steps(alone.occasion.value) == [:chat(0)]
 }
 
 test "the latest evening at a party is the one to carry on, whichever kind it is" {
   var diary = Diary()
-  (alone, contest) = (begun(:tea, 1), Entry { ..begun(:tea, 1), has_rival: true })
+  (alone, contest) = (begun(:tea, 1), begun(:tea, 1, has_rival: true))
   for entry in [alone, contest, alone] {
     diary.write(entry)
-    expect diary.unfinished(:tea) == entry.occasion()
+    expect diary.unfinished(:tea) == entry.occasion.value
   }
 
-  diary.write(Entry { ..finished(0, 4), has_rival: true })
+  diary.write(finished(0, 4, has_rival: true))
   expect diary.unfinished(:tea) is none
 }

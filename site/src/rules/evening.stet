@@ -22,8 +22,7 @@ pub Step is Json
 
 // The cards are private, so other files learn of one only from a chat, in `phase` or in `turns`.
 pub type Evening {
-  pub readonly party: Party,
-  pub readonly has_rival: Bool,
+  pub readonly occasion: Occasion,
   pub readonly phase: Phase,
   pub readonly turns: List<Turn>,
   pub readonly chairs: List<Chair>,
@@ -32,7 +31,7 @@ pub type Evening {
   rng: Rng,
 }
   // `chairs` has each guest's chair, and `seatings` has the chairs as they were on each turn.
-  claim @guests.cards.size == @party.guest_count()
+  claim @guests.cards.size == @occasion.party.guest_count()
   claim is_seating(@chairs, @guests.cards.size)
   claim @seatings.size == @turns.size
   claim every seating in @seatings { is_seating(seating, @guests.cards.size) }
@@ -48,16 +47,16 @@ pub type Evening {
       and not is_paired(@turns[..at], turn.second.guest)
   }
   // Each turn is put down to the player whose turn it was.
-  claim every at, turn in @turns { turn.by == player_after(@turns[..at], @has_rival) }
+  claim every at, turn in @turns { turn.by == player_after(@turns[..at], @occasion.has_rival) }
   // Each of Winnie's picks follows from the seating and the chats that were shown before it.
   claim every at, turn in @turns {
     if turn.by == :winnie {
-      is_her_pick(turn.first.guest, @party, @turns[..at], @seatings[at], none)
-        and is_her_pick(turn.second.guest, @party, @turns[..at], @seatings[at], turn.first)
+      is_her_pick(turn.first.guest, @occasion.party, @turns[..at], @seatings[at], none)
+        and is_her_pick(turn.second.guest, @occasion.party, @turns[..at], @seatings[at], turn.first)
     }
   }
-  claim if @phase is :chatting(chat) and player_after(@turns, @has_rival) == :winnie {
-    is_her_pick(chat.guest, @party, @turns, @chairs, none)
+  claim if @phase is :chatting(chat) and player_after(@turns, @occasion.has_rival) == :winnie {
+    is_her_pick(chat.guest, @occasion.party, @turns, @chairs, none)
   }
   // What's on show agrees with the record.
   claim if @phase is :chatting(chat) {
@@ -66,7 +65,7 @@ pub type Evening {
   claim if @phase is :introduced(turn) { @turns.last() == turn and @seatings.last() == @chairs }
   // A swap is between two tables, and takes nobody from the dance floor.
   claim if @phase is :swapping(swap) {
-    crosses_tables(swap, @party, @chairs)
+    crosses_tables(swap, @occasion.party, @chairs)
       and not is_paired(@turns, swap.one)
       and not is_paired(@turns, swap.other)
   }
@@ -93,24 +92,24 @@ spec fn crosses_tables(swap: Swap, party: Party, chairs: [Chair]) -> Bool {
 }
 
 // The same party and seed always give the same guests, with or without Winnie.
-pub fn Evening.new(party: Party, seed: Int, has_rival: Bool = false) -> Evening {
-  claim result.party == party and result.has_rival == has_rival
+pub fn Evening.new(occasion: Occasion) -> Evening {
+  claim result.occasion == occasion
   claim result.phase == :mingling and result.turns.is_empty()
 
-  var rng = random.new(seed)
-  guests = GuestList.deal(party, edit rng)
+  var rng = random.new(occasion.seed)
+  guests = GuestList.deal(occasion.party, edit rng)
   chairs = List<Chair>.filled_by(guests.cards.size, guest => guest)
-  Evening { party, has_rival, phase: :mingling, turns: [], chairs, seatings: [], guests, rng }
+  Evening { occasion, phase: :mingling, turns: [], chairs, seatings: [], guests, rng }
 }
 
 pub fn Evening.after(occasion: Occasion, steps: [Step]) -> Evening {
-  var evening = Evening(occasion.party, occasion.seed, has_rival: occasion.has_rival)
+  var evening = Evening(occasion)
   for step in steps { _ = evening.advance(step) }
   evening
 }
 
 pub fn Evening.is_single(self, guest: Guest) -> Bool {
-  claim result == (guest < @party.guest_count() and not is_paired(@turns, guest))
+  claim result == (guest < @occasion.party.guest_count() and not is_paired(@turns, guest))
 
   guest < @chairs.size and not is_paired(@turns, guest)
 }
@@ -118,7 +117,7 @@ pub fn Evening.is_single(self, guest: Guest) -> Bool {
 pub fn Evening.couples(self) -> Int { @turns.count(turn => turn.is_match()) }
 
 // Who makes the next pick.
-pub fn Evening.picker(self) -> Player { player_after(@turns, @has_rival) }
+pub fn Evening.picker(self) -> Player { player_after(@turns, @occasion.has_rival) }
 
 // The guest whom Winnie is about to pick, or none if this isn't her moment.
 pub fn Evening.winnies_pick(self) -> Guest? {
@@ -130,11 +129,11 @@ pub fn Evening.winnies_pick(self) -> Guest? {
 
   if @picker() != :winnie { return none }
   match @phase {
-    :mingling => choose(@party, @turns, @chairs, none)
+    :mingling => choose(@occasion.party, @turns, @chairs, none)
     :chatting(first) => {
       // There's always a second guest to pick, since the first one's partner is single too.
       prove not is_paired(@turns, @guests.partner_of(first.guest))
-      choose(@party, @turns, @chairs, first)
+      choose(@occasion.party, @turns, @chairs, first)
     }
     else => none
   }
@@ -150,8 +149,8 @@ pub fn Evening.advance(edit self, step: Step) -> Bool {
   claim result == (old self).allows(step)
   claim if not result { identical(self, old self) }
 
-  // Nobody's offer or wish ever changes, and Winnie doesn't come or go.
-  claim @guests.cards == old @guests.cards and @has_rival == old @has_rival
+  // Nobody's offer or wish ever changes, nor the party, and Winnie doesn't come or go.
+  claim @guests.cards == old @guests.cards and @occasion == old @occasion
 
   // Guests change places only at the end of a swap that was announced, and then just those two do.
   claim if old @phase is :swapping(swap) and step == :sit_down {
@@ -223,9 +222,9 @@ pub spec fn Evening.allows(self, step: Step) -> Bool {
 // one table.
 spec fn Evening.is_swap_due(self) -> Bool {
   singles = @not_dancing()
-  @turns.size % @party.turns_per_swap == 0 and singles.size > 2 and any one in singles {
+  @turns.size % @occasion.party.turns_per_swap == 0 and singles.size > 2 and any one in singles {
     any other in singles {
-      @party.table_of(@chairs[one]) != @party.table_of(@chairs[other])
+      @occasion.party.table_of(@chairs[one]) != @occasion.party.table_of(@chairs[other])
     }
   }
 }
@@ -254,7 +253,7 @@ fn Evening.move_on(edit self) {
   }
 
   // With one couple left there's nothing to lose track of, so they stay where they are.
-  is_swap_due = @turns.size % @party.turns_per_swap == 0 and singles.size > 2
+  is_swap_due = @turns.size % @occasion.party.turns_per_swap == 0 and singles.size > 2
   @phase = if is_swap_due and @pick_swap(singles) is some(swap) {
     :swapping(swap)
   } else {
@@ -272,13 +271,13 @@ fn Evening.singles(self) -> List<Guest> {
 fn Evening.pick_swap(edit self, singles: [Guest]) -> Swap? {
   claim (result is not none) == any one in singles {
     any other in singles {
-      @party.table_of(@chairs[one]) != @party.table_of(@chairs[other])
+      @occasion.party.table_of(@chairs[one]) != @occasion.party.table_of(@chairs[other])
     }
   }
 
   one = try any_of(singles, edit @rng)
-  table = @party.table_of(@chairs[one])
-  elsewhere = singles.filter(guest => @party.table_of(@chairs[guest]) != table)
+  table = @occasion.party.table_of(@chairs[one])
+  elsewhere = singles.filter(guest => @occasion.party.table_of(@chairs[guest]) != table)
   Swap { one, other: try any_of(elsewhere, edit @rng) }
 }
 

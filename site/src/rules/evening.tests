@@ -15,14 +15,14 @@ fn miss(edit evening: Evening) {
 }
 
 test "a miss is recorded, and leaves both guests single" (seed: Int) {
-  var evening = Evening(:tea, seed)
+  var evening = Evening(Occasion { party: :tea, seed })
   miss(edit evening)
   expect evening.turns.size == 1 and evening.singles().size == 8
   expect evening.phase == :mingling
 }
 
 test "a couple can't be chatted with again" (seed: Int) {
-  var evening = Evening(:tea, seed)
+  var evening = Evening(Occasion { party: :tea, seed })
   partner = partner_of(evening, 0)
   introduce(edit evening, 0, partner)
   expect evening.singles().size == 6
@@ -30,13 +30,13 @@ test "a couple can't be chatted with again" (seed: Int) {
 }
 
 test "a guest can't be introduced to themselves, or to someone who isn't there" {
-  var evening = Evening(:tea, 1)
+  var evening = Evening(Occasion { party: :tea, seed: 1 })
   expect evening.advance(:chat(3))
   expect not evening.advance(:chat(3)) and not evening.advance(:chat(8))
 }
 
 test "two guests swap after the fourth turn at tea, and nobody chats until they sit" (seed: Int) {
-  var evening = Evening(:tea, seed)
+  var evening = Evening(Occasion { party: :tea, seed })
   for _ in 0..4 { miss(edit evening) }
   :swapping(swap) = evening.phase else panic("nobody is swapping")
   expect evening.chairs == [0, 1, 2, 3, 4, 5, 6, 7]
@@ -49,7 +49,7 @@ test "two guests swap after the fourth turn at tea, and nobody chats until they 
 
 test "swaps come every four turns, or every three at the wedding" (seed: Int) {
   for (party, expected) in [(Party.tea, 3), (Party.supper, 3), (Party.wedding, 4)] {
-    var evening = Evening(party, seed), swaps = 0
+    var evening = Evening(Occasion { party, seed }), swaps = 0
     for _ in 0..12 {
       miss(edit evening)
       if evening.advance(:sit_down) { swaps += 1 }
@@ -60,7 +60,7 @@ test "swaps come every four turns, or every three at the wedding" (seed: Int) {
 }
 
 test "a chat after a swap has the new chair, and the earlier seatings are kept" (seed: Int) {
-  var evening = Evening(:tea, seed)
+  var evening = Evening(Occasion { party: :tea, seed })
   for _ in 0..4 { miss(edit evening) }
   :swapping(swap) = evening.phase else panic("nobody is swapping")
   expect evening.advance(:sit_down)
@@ -73,7 +73,7 @@ test "a chat after a swap has the new chair, and the earlier seatings are kept" 
 }
 
 test "whatever has happened, the evening can be finished" (party: Party, seed: Int, picks: [u8]) {
-  var evening = Evening(party, seed)
+  var evening = Evening(Occasion { party, seed })
   for pick in picks {
     _ = evening.advance(:chat(Int(pick) % party.guest_count()))
     settle(edit evening)

@@ -2,6 +2,7 @@ import random
 import ./cards { Card }
 import ./contest { player_after }
 import ./evening { Evening }
+import ./occasion { Occasion }
 import ./party { Guest, Party }
 import ./turns { Chat, Turn }
 
@@ -41,7 +42,7 @@ pub const muddled_picks: List<(Guest, Guest)> = [
 
 // Tries these picks at a real party, and then finishes the evening by trying every pair in order.
 pub fn played_out(party: Party, seed: Int, picks: [u8]) -> Evening {
-  var evening = Evening(party, seed)
+  var evening = Evening(Occasion { party, seed })
   for pick in picks { chat(edit evening, Int(pick) % party.guest_count()) }
   for guest in 0..party.guest_count() {
     if evening.phase is :chatting(_) { chat(edit evening, guest) }
@@ -61,7 +62,7 @@ pub fn played_out(party: Party, seed: Int, picks: [u8]) -> Evening {
 
 // Plays a whole contest. Once these picks have run out, you try guests at random.
 pub fn contest_played_out(party: Party, seed: Int, picks: [u8]) -> Evening {
-  var evening = Evening(party, seed, has_rival: true), rng = random.new(seed), next = 0
+  var evening = Evening(Occasion { party, seed, has_rival: true }), rng = random.new(seed), next = 0
   while evening.phase != :over {
     if evening.winnies_pick() is some(guest) {
       chat(edit evening, guest)

@@ -1,5 +1,6 @@
 import ./evening { Evening }
 import ./helpers { muddled_picks, played_out, sample_turns }
+import ./occasion { Occasion }
 import ./party { Guest, Party }
 import ./review { tally, temptations, write_notes }
 import ./verdict { recall }
@@ -25,7 +26,7 @@ fn perfect_pick(evening: Evening) -> Guest {
 }
 
 test "a player who forgets nothing is never blamed, and finishes on par" (party: Party, seed: Int) {
-  var evening = Evening(party, seed)
+  var evening = Evening(Occasion { party, seed })
   while evening.phase != :over {
     expect evening.advance(:chat(perfect_pick(evening)))
     _ = evening.advance(:move_on)

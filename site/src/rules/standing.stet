@@ -17,13 +17,13 @@ pub fn list_evenings(diary: Diary) -> List<Line> {
   claim result.size == diary.entries.size
   claim every at, line in result {
     evening = Evening.after(line.occasion, diary.steps(line.occasion))
-    line.occasion == diary.entries[at].occasion()
+    line.occasion == diary.entries[at].occasion.value
       and describes(line.standing, evening)
       and line.couples == count_couples(evening.turns)
   }
 
   diary.entries.map(entry => {
-    occasion = entry.occasion()
+    occasion = entry.occasion.value
     evening = Evening.after(occasion, diary.steps(occasion))
     Line { occasion, standing: standing(evening), couples: count_couples(evening.turns) }
   })
@@ -36,8 +36,9 @@ spec fn describes(standing: Standing, evening: Evening) -> Bool {
       and couples == evening.turns.count(turn => turn.is_match())
     :finished(result) => evening.phase == :over
       and result.turns == evening.turns.size
-      and result.forgotten == write_notes(evening.turns, evening.party.guest_count())
-        .count(note => note.verdict.is_forgetting())
+      and result.forgotten
+        == write_notes(evening.turns, evening.occasion.party.guest_count())
+          .count(note => note.verdict.is_forgetting())
   }
 }
 

@@ -1,3 +1,4 @@
+import format { Flat }
 import ./diary { Entry }
 import ./evening { Step }
 
@@ -6,7 +7,7 @@ fn turn(first: Size, second: Size) -> List<Step> { [:chat(first), :chat(second),
 
 fn standing_after(steps: List<Step>, score: Score? = none) -> Standing {
   var diary = Diary()
-  diary.write(Entry { party: :tea, seed: 1, steps, score })
+  diary.write(Entry { occasion: Flat(Occasion { party: :tea, seed: 1 }), steps, score })
   list_evenings(diary)[0].standing
 }
 
@@ -26,7 +27,12 @@ test "a contest is restored with Winnie's turns as hers" {
   var diary = Diary()
   steps =
     turn(0, 1) + turn(2, 0) + turn(3, 1) + turn(4, 5) + [Step.sit_down] + turn(6, 4) + turn(5, 7)
-  diary.write(Entry { party: :tea, seed: 1, has_rival: true, steps, score: none })
+  diary.write(Entry {
+    occasion: Flat(Occasion { party: :tea, seed: 1, has_rival: true }),
+    steps,
+    score: none,
+  })
+
   line = list_evenings(diary)[0]
   expect line.standing == :finished(Score { forgotten: 0, turns: 6 })
   expect line.couples == Couples { yours: 2, winnies: 2 }

@@ -1,6 +1,7 @@
 import ./cards { Card }
 import ./evening { Evening }
 import ./helpers { contest_played_out, sample_chat, sample_turns }
+import ./occasion { Occasion }
 
 const in_order: [Chair] = [0, 1, 2, 3, 4, 5, 6, 7]
 
@@ -31,7 +32,7 @@ test "she remembers two turns at the tea, three at the supper and four at the we
 }
 
 test "on her turn, an evening takes no pick but hers" {
-  var evening = Evening(:tea, 1, has_rival: true)
+  var evening = Evening(Occasion { party: :tea, seed: 1, has_rival: true })
   expect evening.advance(:chat(0)) and evening.advance(:chat(4)) and evening.advance(:move_on)
   expect not evening.advance(:chat(7)) and evening.advance(:chat(1))
   expect not evening.advance(:chat(3)) and evening.advance(:chat(2))
@@ -82,7 +83,7 @@ test "a contest has the guests and the swaps of the same turns played alone" (
   picks: [u8],
 ) {
   contest = contest_played_out(party, seed, picks)
-  var alone = Evening(party, seed)
+  var alone = Evening(Occasion { party, seed })
   for turn in contest.turns {
     expect alone.advance(:chat(turn.first.guest)) and alone.advance(:chat(turn.second.guest))
     expect alone.phase == :introduced(Turn { ..turn, by: :you }) and alone.advance(:move_on)

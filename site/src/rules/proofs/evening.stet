@@ -8,7 +8,7 @@ import ../review { Note, is_sound }
 // list.
 pub proof fn notes_are_true_of_the_guests(evening: Evening, at: Size, note: Note) {
   require evening.turns.get(at) == note.turn
-  require is_sound(note, evening.turns[..at], evening.party.guest_count())
+  require is_sound(note, evening.turns[..at], evening.occasion.party.guest_count())
 
   spec cards = evening.guests.cards
   spec earlier = evening.turns[..at]
@@ -36,7 +36,7 @@ pub proof fn notes_are_true_of_the_guests(evening: Evening, at: Size, note: Note
   }
 
   // Without Winnie, every turn is the player's, and is judged.
-  claim if not evening.has_rival { note.turn.by == :you and note.verdict != :not_judged }
+  claim if not evening.occasion.has_rival { note.turn.by == :you and note.verdict != :not_judged }
 
   // Whoever she says was forgotten is the partner, and was still there to be picked.
   claim if note.verdict is :forgot_partner(chat) {
@@ -52,7 +52,9 @@ pub proof fn notes_are_true_of_the_guests(evening: Evening, at: Size, note: Note
 // Winnie never peeks. She picks the same guest at any two evenings that look the same so far,
 // whatever cards their strangers hold, and whoever is going to change tables.
 pub proof fn winnie_never_peeks(one: Evening, other: Evening) {
-  require one.party == other.party, one.has_rival == other.has_rival
+  // Their seeds may differ.
+  require one.occasion.party == other.occasion.party
+  require one.occasion.has_rival == other.occasion.has_rival
   require one.chairs == other.chairs, one.turns == other.turns, one.phase == other.phase
   claim one.winnies_pick() == other.winnies_pick()
 }
