@@ -39,7 +39,7 @@ view EveningLine(line: Line) {
 
 fn describe(line: Line) -> Text {
   match line.standing {
-    :unfinished(turns, couples) => "{turns.with_noun("turn", "turns")} with {couples} of {line.occasion.party.guest_count() / 2} couples"
+    :unfinished(turns) => "{turns.with_noun("turn", "turns")} with {line.couples.total()} of {line.occasion.party.guest_count() / 2} couples"
     :finished(score) => "{score.turns} turns, forgot {lapses(score.forgotten)}"
   }
 }
@@ -47,7 +47,7 @@ fn describe(line: Line) -> Text {
 fn describe_contest(line: Line) -> Text {
   (yours, winnies) = (line.couples.yours, line.couples.winnies)
   match line.standing {
-    :unfinished(turns, _) => "{turns.with_noun("turn", "turns")}, {yours.with_noun("couple", "couples")} to Winnie's {winnies}"
+    :unfinished(turns) => "{turns.with_noun("turn", "turns")}, {yours.with_noun("couple", "couples")} to Winnie's {winnies}"
     :finished(score) =>
       "{result(line.couples.outcome())}, {yours} to {winnies}, forgot {lapses(score.forgotten)}"
   }

@@ -83,7 +83,9 @@ view TopBar(evening: Evening, whose_turn: Player, on.help) {
     } else {
       <p class="pill progress">
         <span>{evening.turns.size.with_noun("turn", "turns")}</span>
-        <span>"{evening.couples()} of {evening.occasion.party.guest_count() / 2} couples"</span>
+        <span>
+          "{count_couples(evening.turns).total()} of {evening.occasion.party.guest_count() / 2} couples"
+        </span>
       </p>
     }
     <div class="pill tools">

@@ -43,7 +43,7 @@ pub view Summary(evening: Evening, tally: Tally, slipped: Int) {
 // Bad luck never lowers her opinion, so forgetting is weighed against all of the party's couples,
 // and not just those that Winnie left you. But a loss with a couple let slip isn't nearly perfect.
 fn opinion(tally: Tally, couples: Couples, slipped: Int) -> Str {
-  all_couples = couples.yours + couples.winnies
+  all_couples = couples.total()
   lost_with_a_slip = couples.outcome() == :lost and slipped > 0
   if tally.forgotten == 0 { return "You didn't forget a thing. You'll make a fine aunt." }
   if tally.forgotten * 2 <= all_couples and not lost_with_a_slip {

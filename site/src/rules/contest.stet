@@ -14,11 +14,13 @@ pub fn player_after(turns: [Turn], has_rival: Bool) -> Player {
 
 pub data Couples { yours: Int, winnies: Int }
 
+pub fn Couples.total(self) -> Int { @yours + @winnies }
+
 pub fn count_couples(turns: [Turn]) -> Couples {
   // Each couple counts once, for the one who introduced them.
   claim result.yours == turns.count(turn => turn.is_match() and turn.by == :you)
   claim result.winnies == turns.count(turn => turn.is_match() and turn.by == :winnie)
-  claim result.yours + result.winnies == turns.count(turn => turn.is_match())
+  claim result.total() == turns.count(turn => turn.is_match())
 
   var couples = Couples { yours: 0, winnies: 0 }
   for turn in turns {

@@ -114,8 +114,6 @@ pub fn Evening.is_single(self, guest: Guest) -> Bool {
   guest < @chairs.size and not is_paired(@turns, guest)
 }
 
-pub fn Evening.couples(self) -> Int { @turns.count(turn => turn.is_match()) }
-
 // Who makes the next pick.
 pub fn Evening.picker(self) -> Player { player_after(@turns, @occasion.has_rival) }
 

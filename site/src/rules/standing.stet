@@ -6,7 +6,7 @@ import ./occasion { Occasion }
 import ./review { tally, write_notes }
 
 // An unfinished evening has no count of forgetting to show, since the aunt is silent until the end.
-pub type Standing = unfinished(turns: Int, couples: Int) | finished(Score)
+pub type Standing = unfinished(turns: Int) | finished(Score)
 
 pub data Line { key occasion: Occasion, standing: Standing, couples: Couples }
 
@@ -20,6 +20,7 @@ pub fn list_evenings(diary: Diary) -> List<Line> {
     line.occasion == diary.entries[at].occasion.value
       and describes(line.standing, evening)
       and line.couples == count_couples(evening.turns)
+      and line.couples.total() == evening.turns.count(turn => turn.is_match())
   }
 
   diary.entries.map(entry => {
@@ -31,9 +32,7 @@ pub fn list_evenings(diary: Diary) -> List<Line> {
 
 spec fn describes(standing: Standing, evening: Evening) -> Bool {
   match standing {
-    :unfinished(turns, couples) => evening.phase != :over
-      and turns == evening.turns.size
-      and couples == evening.turns.count(turn => turn.is_match())
+    :unfinished(turns) => evening.phase != :over and turns == evening.turns.size
     :finished(result) => evening.phase == :over
       and result.turns == evening.turns.size
       and result.forgotten
@@ -46,7 +45,7 @@ fn standing(evening: Evening) -> Standing {
   claim describes(result, evening)
 
   if score(evening) is some(final) { return :finished(final) }
-  :unfinished(evening.turns.size, evening.couples())
+  :unfinished(evening.turns.size)
 }
 
 pub fn score(evening: Evening) -> Score? {
