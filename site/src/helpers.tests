@@ -1,10 +1,15 @@
 import test_tabs { BoundingBox, BrowserTab, css, open_tab, wait }
+import ./room/floor_plan { Point }
 
 // At this tea, in the order of their chairs, with what each offers and then hopes for:
 //   Elsa painting, tea     Otto stars, tea       Quinn tea, painting    Ada tea, stars
 //   Lola painting, music   Parisa music, stars   Hugo music, painting   Femi stars, music
 // So the couples are Elsa and Quinn, Otto and Ada, Lola and Hugo, and Parisa and Femi.
 pub const tea_address = "/?party=tea&seed=1"
+
+// Its seating at first, and once Elsa and Parisa have changed tables after the fourth turn.
+pub const first_seating = "Elsa Otto Quinn Ada Lola Parisa Hugo Femi"
+pub const second_seating = "Parisa Otto Quinn Ada Lola Elsa Hugo Femi"
 
 pub fn open_tea() -> BrowserTab { open_muted(tea_address) }
 
@@ -13,11 +18,29 @@ pub fn open_contest(party: Str = "tea") -> BrowserTab {
 }
 
 // Sound needs a real browser, which is much slower than the simulated one.
-pub fn open_muted(address: Str) -> BrowserTab {
-  tab = open_tab(address)
+pub fn open_muted(address: Str, browser: Str = "tab") -> BrowserTab {
+  tab = open_tab(address, browser: browser)
   tab.set_frame_rate(10)
   if tab.attribute("Mute", "aria-pressed") == "false" { tab.click("Mute") }
   tab
+}
+
+pub fn switch_off_clock(tab: BrowserTab) {
+  tab.click("Help and settings")
+  tab.click("Keep the pictures up until my next pick")
+  tab.click("Back to the party")
+}
+
+// Takes some steps, and then puts the tab back as it was, as though another had saved them without
+// its hearing. Returns the diary that has them.
+pub fn miss_a_save(tab: BrowserTab, steps: fn()) -> Text? {
+  earlier = tab.stored(:local, "diary")
+  steps()
+  later = tab.stored(:local, "diary")
+  tab.store(:local, "diary", earlier)
+  tab.reload()
+  tab.store(:local, "diary", later, is_heard: false)
+  later
 }
 
 pub fn introduce(tab: BrowserTab, first: Str, second: Str) {
@@ -83,24 +106,29 @@ pub const lost_tea: [(Str, Str)] = [
   ("Elsa", "Lola"), ("Ada", "Quinn"), ("Elsa", "Quinn"), ("Femi", "Hugo"),
 ]
 
-pub fn open_review(picks: [(Str, Str)]) -> BrowserTab {
-  tab = open_tea()
-  play(tab, picks)
+// Plays your turns at the tea, and asks for the review.
+pub fn open_review(picks: [(Str, Str)], has_rival: Bool = false) -> BrowserTab {
+  tab = if has_rival { open_contest() } else { open_tea() }
+  if has_rival { contend(tab, picks) } else { play(tab, picks) }
   tab.click("Hear from Aunt Tilly")
   tab
 }
 
-// How far across the floor plan a guest is drawn.
-pub fn across(tab: BrowserTab, name: Str) -> F64 { style_number(tab, "[data-guest={name}]", "--x") }
-
-// And how far down it.
-pub fn down(tab: BrowserTab, name: Str) -> F64 { style_number(tab, "[data-guest={name}]", "--y") }
-
-pub fn style_number(tab: BrowserTab, selector: Str, property: Str) -> F64 {
-  number_in(tab.attribute(css(selector), "style") else panic("no style"), property)
+// Where on the floor plan a guest is drawn.
+pub fn place(tab: BrowserTab, name: Str) -> Point {
+  style = style_of(tab, "[data-guest={name}]")
+  Point { x: number_in(style, "--x"), y: number_in(style, "--y") }
 }
 
-pub fn number_in(style: Str, property: Str) -> F64 {
+pub fn style_number(tab: BrowserTab, selector: Str, property: Str) -> F64 {
+  number_in(style_of(tab, selector), property)
+}
+
+fn style_of(tab: BrowserTab, selector: Str) -> Text {
+  tab.attribute(css(selector), "style") else panic("no style")
+}
+
+fn number_in(style: Str, property: Str) -> F64 {
   (_, rest) = style.cut_text("{property}:")
   (value, _) = (rest else panic("no such property")).cut(';')
   value.replace("%", "").trim().to_float() else panic("no number")

@@ -7,7 +7,7 @@
 import test_tabs { BoundingBox, BrowserTab, css, wait }
 import ./helpers {
   headline, introduce, is_within, open_contest, open_muted, open_review, open_tea, perfect_tea,
-  play, tea_address,
+  play, switch_off_clock,
 }
 
 with test_tabs
@@ -179,9 +179,7 @@ test "in any window, a contest's guests, Winnie, both scores and whose turn it i
 test "in any window, the captions of a contest are whole" {
   set_time_limit(5m)
   tab = open_contest(party: "wedding")
-  tab.click("Help and settings")
-  tab.click("Keep the pictures up until my next pick")
-  tab.click("Back to the party")
+  switch_off_clock(tab)
   introduce(tab, "Otto", "Ada")
   expect tab.is_visible("So close. Winnie waits until you pick a guest.")
   expect_in_sight_in_any_window(tab, Scene { guests: 18, bubbles: 2 })

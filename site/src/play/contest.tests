@@ -1,6 +1,7 @@
 import test_tabs { BrowserTab, css, role, wait }
 import ../helpers {
-  board, contend, headline, introduce, lost_tea, open_contest, open_muted, seating, speakers,
+  board, contend, headline, introduce, lost_tea, miss_a_save, open_contest, open_muted, seating,
+  speakers,
 }
 
 with test_tabs
@@ -109,13 +110,11 @@ test "a tab that hasn't heard of her picks doesn't make them again" {
   tab = open_contest()
   introduce(tab, "Elsa", "Lola")
   wait(4500ms)
-  earlier = tab.stored(:local, "diary")
-  wait(10s)
-  tab.click("Femi")
-  later = tab.stored(:local, "diary")
-  tab.store(:local, "diary", earlier)
-  tab.reload()
-  tab.store(:local, "diary", later, is_heard: false)
+  later = miss_a_save(tab, () => {
+    wait(10s)
+    tab.click("Femi")
+  })
+
   expect board(tab) == "You 0, Winnie 0, 1 turn, Winnie's turn"
 
   wait(10s)

@@ -1,5 +1,7 @@
 import test_tabs { BrowserTab, css, wait }
-import ../helpers { across, headline, introduce, open_tea, play, seating }
+import ../helpers {
+  first_seating, headline, introduce, open_tea, place, play, seating, second_seating,
+}
 
 with test_tabs
 
@@ -11,25 +13,22 @@ fn open_before_swap() -> BrowserTab {
   tab
 }
 
-const first_seating = "Elsa Otto Quinn Ada Lola Parisa Hugo Femi"
-const second_seating = "Parisa Otto Quinn Ada Lola Elsa Hugo Femi"
-
 test "a swap is announced, and the two walk all the way to each other's chairs" {
   tab = open_before_swap()
-  (start, end) = (across(tab, "Elsa"), across(tab, "Parisa"))
+  (start, end) = (place(tab, "Elsa").x, place(tab, "Parisa").x)
   wait(4500ms)
   expect headline(tab) == "Elsa and Parisa are changing tables."
   expect tab.count(css(".walking")) == 2 and tab.count(css(".bubble")) == 0
-  expect across(tab, "Elsa") == start
+  expect place(tab, "Elsa").x == start
 
   var last = start
   for _ in 0..30 {
     wait(100ms)
-    expect (across(tab, "Elsa") - last).abs() < (end - start).abs() / 10.0
-    last = across(tab, "Elsa")
+    expect (place(tab, "Elsa").x - last).abs() < (end - start).abs() / 10.0
+    last = place(tab, "Elsa").x
   }
 
-  expect last == end and across(tab, "Parisa") == start
+  expect last == end and place(tab, "Parisa").x == start
   expect seating(tab) == second_seating and tab.count(css(".walking")) == 0
   expect tab.attribute("Elsa", "aria-description") == "At table 2"
 }
@@ -105,23 +104,23 @@ test "a mix of distractions doesn't shorten a swap" {
 test "turning a phone moves the tables, and everyone keeps their chair" {
   tab = open_before_swap()
   wait(8s)
-  expect across(tab, "Elsa") > across(tab, "Otto")
+  expect place(tab, "Elsa").x > place(tab, "Otto").x
   tab.resize(390, 800)
   wait(1600ms)
   expect seating(tab) == second_seating
 
   // The second table is now below the first, and Elsa and Otto are each second from the left.
-  expect across(tab, "Elsa") == across(tab, "Otto")
+  expect place(tab, "Elsa").x == place(tab, "Otto").x
   expect tab.attribute("Elsa", "aria-description") == "At table 2"
 }
 
 test "a swap waits while the tab is hidden" {
   tab = open_before_swap()
   wait(5500ms)
-  midway = across(tab, "Elsa")
+  midway = place(tab, "Elsa").x
   tab.hide()
   wait(1m)
-  expect across(tab, "Elsa") == midway and seating(tab) == first_seating
+  expect place(tab, "Elsa").x == midway and seating(tab) == first_seating
   tab.show()
   wait(500ms)
   expect tab.count(css(".walking")) == 2

@@ -1,5 +1,7 @@
 import test_tabs { BrowserTab, css, role, wait }
-import ../helpers { across, introduce, is_within, muddled_tea, open_contest, open_tea, play }
+import ../helpers {
+  introduce, is_within, muddled_tea, open_contest, open_tea, place, play, switch_off_clock,
+}
 
 with test_tabs
 
@@ -9,19 +11,17 @@ test "a swap doesn't go on behind the help" {
   introduce(tab, "Parisa", "Elsa")
   wait(5500ms)
   tab.click("Help and settings")
-  midway = across(tab, "Elsa")
+  midway = place(tab, "Elsa").x
   wait(1m)
   tab.press("escape")
-  expect across(tab, "Elsa") == midway and tab.count(css(".walking")) == 2
+  expect place(tab, "Elsa").x == midway and tab.count(css(".walking")) == 2
   wait(3s)
   expect tab.count(css(".walking")) == 0
 }
 
 test "an unhurried player's pictures stay until the next pick, even after a reload" {
   tab = open_tea()
-  tab.click("Help and settings")
-  tab.click("Keep the pictures up until my next pick")
-  tab.click("Back to the party")
+  switch_off_clock(tab)
   tab.reload()
   introduce(tab, "Elsa", "Otto")
   wait(1m)

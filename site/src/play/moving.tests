@@ -1,7 +1,6 @@
 import test_tabs { BrowserTab, css, wait }
 import ../helpers {
-  across, down, headline, introduce, muddled_tea, number_in, open_muted, perfect_tea, play, seating,
-  style_number,
+  headline, introduce, muddled_tea, open_muted, perfect_tea, place, play, seating, style_number,
 }
 import ../room/floor_plan { Point }
 import ../rules/party { Party }
@@ -35,8 +34,8 @@ fn expect_move_to_take(time: Duration, tab: BrowserTab) {
 // The guests who are level with this one, from left to right.
 fn row_of(tab: BrowserTab, name: Str) -> Text {
   tab.texts(css(".place-card"))
-    .filter(other => down(tab, other) == down(tab, name))
-    .sorted_by(other => across(tab, other))
+    .filter(other => place(tab, other).y == place(tab, name).y)
+    .sorted_by(other => place(tab, other).x)
     .join(" ")
 }
 
@@ -45,14 +44,15 @@ const sideways_row = "Elsa Otto Quinn Ada Lola Parisa Hugo Femi Jun"
 
 test "turning a phone doesn't move Hugo to the first row in an instant" {
   tab = turn_phone_at_wedding()
-  expect down(tab, "Hugo") > down(tab, "Elsa") and across(tab, "Hugo") == across(tab, "Elsa")
+  expect place(tab, "Hugo").y > place(tab, "Elsa").y
+    and place(tab, "Hugo").x == place(tab, "Elsa").x
 }
 
 test "the tables take a second and a half, in which nobody is picked and no turn is spent" {
   tab = turn_phone_at_wedding()
   diary = tab.stored(:local, "diary")
   wait(750ms)
-  expect row_of(tab, "Hugo") == "Hugo Femi Jun" and across(tab, "Hugo") > across(tab, "Quinn")
+  expect row_of(tab, "Hugo") == "Hugo Femi Jun" and place(tab, "Hugo").x > place(tab, "Quinn").x
   tab.press("h")
   tab.click("Ada")
   expect tab.count(css(".bubble")) == 0
@@ -139,7 +139,7 @@ test "two guests who are changing tables finish their walk once the tables have 
   expect_move_to_take(1500ms, tab)
 
   // They're still halfway between their chairs, which are now at 91 and 737.
-  for name in ["Elsa", "Parisa"] { expect (across(tab, name) - 414.0).abs() < 20.0 }
+  for name in ["Elsa", "Parisa"] { expect (place(tab, name).x - 414.0).abs() < 20.0 }
   wait(900ms)
   expect tab.texts(css(".walking .place-card")) == ["Elsa", "Parisa"]
   wait(200ms)
@@ -151,7 +151,7 @@ test "the supper's tables need no move, so its clock and its picks go on" {
   tab = open_upright("supper")
   tab.click("Elsa")
   tab.resize(667, 375)
-  expect not is_moving(tab) and across(tab, "Elsa") == 149.0
+  expect not is_moving(tab) and place(tab, "Elsa").x == 149.0
   tab.click("Otto")
   expect tab.is_visible("1 turn")
 }
@@ -240,13 +240,7 @@ test "in an evening in play, whatever the window does, no guest jumps to another
 
 // Where each guest who isn't dancing is drawn.
 fn places(tab: BrowserTab) -> Map<Text, Point> {
-  var found = Map<Text, Point>()
-  for name in tab.texts(css(".place-card")) {
-    style = tab.attribute(css("[data-guest={name}]"), "style") else panic("no style")
-    found[name] = Point { x: number_in(style, "--x"), y: number_in(style, "--y") }
-  }
-
-  found
+  Map.of(tab.texts(css(".place-card")), name => (name, place(tab, name)))
 }
 
 fn expect_same_rows_and_columns(before: Map<Text, Point>, after: Map<Text, Point>) {

@@ -1,5 +1,5 @@
 import test_tabs { BrowserTab, css, wait }
-import ../helpers { headline, introduce, open_contest, speakers }
+import ../helpers { headline, introduce, open_contest, speakers, switch_off_clock }
 
 with test_tabs
 
@@ -71,9 +71,7 @@ test "her match can't be cut short, and a pick during yours starts your next tur
 
 fn open_unhurried_at_her_first_chat() -> BrowserTab {
   tab = open_contest()
-  tab.click("Help and settings")
-  tab.click("Keep the pictures up until my next pick")
-  tab.click("Back to the party")
+  switch_off_clock(tab)
   introduce(tab, "Elsa", "Lola")
   wait(1m)
   expect speakers(tab) == "Elsa Lola"

@@ -1,5 +1,8 @@
-import test_tabs { BrowserTab, css, open_tab, wait }
-import ../helpers { board, contend, headline, introduce, open_contest, open_tea, seating, speakers }
+import test_tabs { BrowserTab, css, wait }
+import ../helpers {
+  board, contend, headline, introduce, open_contest, open_muted, open_tea, seating, speakers,
+  switch_off_clock,
+}
 
 with test_tabs
 
@@ -144,9 +147,7 @@ test "there's no button during a match of yours, or in an evening without her" {
 
 test "with the clock off, the miss that ends a skip stays up, in a reload and a second tab too" {
   tab = open_contest()
-  tab.click("Help and settings")
-  tab.click("Keep the pictures up until my next pick")
-  tab.click("Back to the party")
+  switch_off_clock(tab)
   introduce(tab, "Elsa", "Otto")
   wait(1s)
   expect not tab.is_visible(skip)
@@ -267,9 +268,7 @@ test "a contest that's skipped has the misses, swaps, diary and review of one th
   set_time_limit(5m)
   address = "/?party={each("tea", "supper", "wedding")}&seed=7&rival=true"
   endings = [false, true].map(is_skipping => {
-    tab = open_tab(address, browser: "{is_skipping}")
-    tab.set_frame_rate(10)
-    tab.click("Mute")
+    tab = open_muted(address, browser: "{is_skipping}")
     seen = play_through(tab, is_skipping)
     tab.click(css("footer .primary"))
     (seen, tab.stored(:local, "diary"), tab.screen())

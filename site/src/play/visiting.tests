@@ -1,7 +1,7 @@
 import test_tabs { BrowserTab, css, open_tab, wait }
 import ../helpers {
-  across, contend, headline, introduce, muddled_tea, open_muted, open_review, open_tea, play,
-  seating, tea_address,
+  contend, headline, introduce, miss_a_save, muddled_tea, open_muted, open_review, open_tea, place,
+  play, seating, tea_address,
 }
 
 with test_tabs
@@ -10,21 +10,21 @@ test "a reload keeps the couples, the seating and the open chat" {
   tab = open_tea()
   play(tab, muddled_tea[..8])
   tab.click("Ada")
-  elsas_place = across(tab, "Elsa")
+  elsas_place = place(tab, "Elsa").x
   tab.reload()
   expect tab.texts(css(".progress span")) == ["8 turns", "1 of 4 couples"]
-  expect across(tab, "Elsa") == elsas_place and tab.count(css("[data-guest=Ada] .bubble")) == 1
+  expect place(tab, "Elsa").x == elsas_place and tab.count(css("[data-guest=Ada] .bubble")) == 1
 }
 
 test "a swap that a reload interrupts is shown again from the start" {
   tab = open_tea()
-  start = across(tab, "Elsa")
+  start = place(tab, "Elsa").x
   play(tab, muddled_tea[..3])
   introduce(tab, "Parisa", "Elsa")
   wait(6s)
-  expect across(tab, "Elsa") > start
+  expect place(tab, "Elsa").x > start
   tab.reload()
-  expect headline(tab) == "Elsa and Parisa are changing tables." and across(tab, "Elsa") == start
+  expect headline(tab) == "Elsa and Parisa are changing tables." and place(tab, "Elsa").x == start
 }
 
 test "a party that was left can be carried on from the invitations" {
@@ -172,12 +172,7 @@ test "two windows at the same party play one evening between them" {
 test "a tab that hasn't heard of the later turns doesn't save over them" {
   tab = open_tea()
   play(tab, muddled_tea[..1])
-  earlier = tab.stored(:local, "diary")
-  play(tab, muddled_tea[1..8])
-  later = tab.stored(:local, "diary")
-  tab.store(:local, "diary", earlier)
-  tab.reload()
-  tab.store(:local, "diary", later, is_heard: false)
+  later = miss_a_save(tab, () => play(tab, muddled_tea[1..8]))
   expect tab.is_visible("1 turn")
 
   tab.click("Otto")
@@ -188,12 +183,7 @@ test "a tab that hasn't heard of the later turns doesn't save over them" {
 test "a tab that's one pick behind doesn't save a miss over a match" {
   tab = open_tea()
   tab.click("Elsa")
-  earlier = tab.stored(:local, "diary")
-  tab.click("Quinn")
-  later = tab.stored(:local, "diary")
-  tab.store(:local, "diary", earlier)
-  tab.reload()
-  tab.store(:local, "diary", later, is_heard: false)
+  later = miss_a_save(tab, () => tab.click("Quinn"))
 
   tab.click("Otto")
   expect tab.stored(:local, "diary") == later
@@ -210,9 +200,7 @@ fn pick_in_turn(tab: BrowserTab, names: [Str]) {
 // The other tab has a browser of its own here, so that the test can say when its save arrives.
 test "however far two tabs have gone their own ways, both show the evening that's saved" {
   set_time_limit(120s)
-  (tab, other) = (open_tea(), open_tab(tea_address, browser: "other"))
-  other.set_frame_rate(10)
-  other.click("Mute")
+  (tab, other) = (open_tea(), open_muted(tea_address, browser: "other"))
   pick_in_turn(tab, ["Elsa", "Otto", "Hugo"][..each(0..=3)])
   pick_in_turn(other, ["Lola", "Ada", "Femi"][..each(1..=3)])
   theirs = other.stored(:local, "diary")

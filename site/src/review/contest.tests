@@ -1,14 +1,9 @@
 import test_tabs { BrowserTab, css, wait }
-import ../helpers { contend, drawn_tea, headline, introduce, lost_tea, open_contest, play, seating }
+import ../helpers {
+  contend, drawn_tea, headline, introduce, lost_tea, open_contest, open_review, play, seating,
+}
 
 with test_tabs
-
-fn open_review_of(picks: [(Str, Str)]) -> BrowserTab {
-  tab = open_contest()
-  contend(tab, picks)
-  tab.click("Hear from Aunt Tilly")
-  tab
-}
 
 fn introductions(tab: BrowserTab) -> List<Text> {
   List.filled_by(tab.count(css(".stripe")), at => {
@@ -18,7 +13,7 @@ fn introductions(tab: BrowserTab) -> List<Text> {
 }
 
 test "a draw, in which Winnie's couples were never knowable on a turn of yours" {
-  tab = open_review_of(drawn_tea)
+  tab = open_review(drawn_tea, has_rival: true)
   expect tab.texts(css("h1")) == ["It's a draw, 2 to 2. Aunt Tilly puts down her knitting"]
   expect tab.texts(css("dd")) == ["2", "1", "0"]
   expect tab.texts(css(".comparison")) == ["You let none of Winnie's couples slip."]
@@ -41,7 +36,7 @@ test "a draw, in which Winnie's couples were never knowable on a turn of yours" 
 }
 
 test "a loss, in which three couples were let slip" {
-  tab = open_review_of(lost_tea)
+  tab = open_review(lost_tea, has_rival: true)
   expect tab.texts(css(".result")) == ["You lose, 1 to 3."]
   expect tab.texts(css("dd")) == ["1", "1", "2"]
   expect tab.texts(css(".comparison")) == ["You let 3 of Winnie's couples slip."]
@@ -95,7 +90,7 @@ test "a win, in a contest that was left and carried on" {
 }
 
 test "one of Winnie's turns has a replay, but no verdict and nothing knowable" {
-  tab = open_review_of(lost_tea)
+  tab = open_review(lost_tea, has_rival: true)
   judgments = css(".verdict, .remark, .knowable li, .nothing, .halo, .threads path")
   expect tab.count(judgments) == 10
   tab.click("Turn 4: Winnie's turn")
@@ -108,7 +103,7 @@ test "one of Winnie's turns has a replay, but no verdict and nothing knowable" {
 }
 
 test "playing again and inviting a friend both lead to contests" {
-  tab = open_review_of(drawn_tea)
+  tab = open_review(drawn_tea, has_rival: true)
   tab.click("Invite a friend")
   expect tab.copied() is some(link) and link.ends_with("/?party=tea&seed=1&rival=true")
   tab.click("Play again")

@@ -1,5 +1,7 @@
 import test_tabs { BrowserTab, css }
-import ../helpers { across, down, muddled_tea, open_review, perfect_tea, stubborn_tea }
+import ../helpers {
+  first_seating, muddled_tea, open_review, perfect_tea, place, second_seating, stubborn_tea,
+}
 
 with test_tabs
 
@@ -71,15 +73,15 @@ test "the flashback shows what had been heard by then, and keeps the strangers s
 test "the flashback seats the guests where they were on that turn" {
   tab = open_review(muddled_tea)
   show_turn(tab, 4)
-  elsas_chair = across(tab, "Elsa")
+  elsas_chair = place(tab, "Elsa").x
   show_turn(tab, 5)
-  expect across(tab, "Parisa") == elsas_chair
-  expect across(tab, "Elsa") != elsas_chair
+  expect place(tab, "Parisa").x == elsas_chair
+  expect place(tab, "Elsa").x != elsas_chair
 }
 
 // How many guests are in each row, from the top.
 fn row_sizes(tab: BrowserTab) -> List<Int> {
-  levels = tab.texts(css(".place-card")).map(name => down(tab, name).to_int_clamped(0, 9999))
+  levels = tab.texts(css(".place-card")).map(name => place(tab, name).y.to_int_clamped(0, 9999))
   var sizes = Map<Int, Int>()
   for level in levels.sorted() { sizes.get_or_insert(level, 0) += 1 }
   sizes.values()
@@ -93,25 +95,22 @@ test "the flashback is rearranged at once when the window changes, and keeps its
   expect row_sizes(tab) == [4, 4] and tab.is_visible("Turn 3 of 14")
 }
 
-const at_first = "Elsa Otto Quinn Ada Lola Parisa Hugo Femi"
-const after_four = "Parisa Otto Quinn Ada Lola Elsa Hugo Femi"
-
 // The place cards of those who aren't dancing, from left to right.
 fn recalled_seating(tab: BrowserTab) -> Text {
-  tab.texts(css(".recalled .seated .place-card")).sorted_by(name => across(tab, name)).join(" ")
+  tab.texts(css(".recalled .seated .place-card")).sorted_by(name => place(tab, name).x).join(" ")
 }
 
 test "every turn's flashback has that turn's seating, strangers and knowable matches" {
   tab = open_review(muddled_tea)
   expected = [
-    (at_first, "Otto Quinn Ada Lola Parisa Hugo Femi", ""),
-    (at_first, "Otto Quinn Parisa Hugo Femi", ""),
-    (at_first, "Parisa Hugo Femi", "Elsa and Quinn, Otto and Ada"),
-    (at_first, "Hugo Femi", "Elsa and Quinn, Otto and Ada"),
-    (after_four, "Hugo Femi", "Elsa and Quinn, Otto and Ada"),
-    (after_four, "Hugo Femi", "Elsa and Quinn, Otto and Ada"),
-    (after_four, "Hugo Femi", "Elsa and Quinn, Otto and Ada"),
-    (after_four, "Hugo Femi", "Elsa and Quinn, Otto and Ada"),
+    (first_seating, "Otto Quinn Ada Lola Parisa Hugo Femi", ""),
+    (first_seating, "Otto Quinn Parisa Hugo Femi", ""),
+    (first_seating, "Parisa Hugo Femi", "Elsa and Quinn, Otto and Ada"),
+    (first_seating, "Hugo Femi", "Elsa and Quinn, Otto and Ada"),
+    (second_seating, "Hugo Femi", "Elsa and Quinn, Otto and Ada"),
+    (second_seating, "Hugo Femi", "Elsa and Quinn, Otto and Ada"),
+    (second_seating, "Hugo Femi", "Elsa and Quinn, Otto and Ada"),
+    (second_seating, "Hugo Femi", "Elsa and Quinn, Otto and Ada"),
     ("Parisa Elsa Quinn Ada Otto Femi", "Femi", "Elsa and Quinn, Otto and Ada, Parisa and Femi"),
     ("Elsa Quinn Ada Otto", "", "Elsa and Quinn, Otto and Ada"),
     ("Ada Otto", "", "Otto and Ada"),
@@ -129,10 +128,11 @@ test "a thread joins a knowable couple at the chairs that they've moved to" {
   tab = open_review(muddled_tea)
   show_turn(tab, 11)
   path = tab.attribute(css(".threads path"), "d") else panic("no thread")
-  expect path.starts_with("M{across(tab, "Otto")} ") and path.ends_with(" {across(tab, "Ada")} 212")
+  expect path.starts_with("M{place(tab, "Otto").x} ")
+    and path.ends_with(" {place(tab, "Ada").x} 212")
   show_turn(tab, 9)
   last = tab.attribute(css(".threads path:first-child"), "d") else panic("no thread")
-  expect last.starts_with("M{across(tab, "Elsa")} ")
+  expect last.starts_with("M{place(tab, "Elsa").x} ")
 }
 
 // Pointing fails if anything is drawn over the target, and a halo is behind its guest's face.
