@@ -20,7 +20,7 @@ pub fn list_evenings(diary: Diary) -> List<Line> {
     line.occasion == diary.entries[at].occasion.value
       and describes(line.standing, evening)
       and line.couples == count_couples(evening.turns)
-      and line.couples.total() == evening.turns.count(turn => turn.is_match())
+      and line.couples.yours + line.couples.winnies == evening.turns.count(turn => turn.is_match())
   }
 
   diary.entries.map(entry => {
