@@ -38,7 +38,7 @@ pub view Garden(visit: visit, on.review) {
     <Room plan={visit.plan}>
       if visit.evening.occasion.has_rival { <Winnie mood={winnies_mood(visit.evening)}/> }
       <KnittingAunt aunt={aunt_at(@party)} rows={visit.evening.turns.size}/>
-      <Guests visit={visit} plan={visit.plan}/>
+      <Guests visit={visit}/>
     </Room>
     <CaptionBar visit={visit} on.review={on.review()}/>
     if visit.is_paused {

@@ -9,24 +9,24 @@ import ../rules/evening { Evening, Phase }
 import ../rules/party { Guest }
 import ./visiting { visit }
 
-pub view Guests(visit: visit, plan: FloorPlan) {
+pub view Guests(visit: visit) {
   // They're listed by chair, so that the Tab key goes along the tables.
   live by_chair = List<Guest>
     .filled_by(visit.people.size, guest => guest)
     .sorted_by(guest => visit.evening.chairs[guest])
 
   if visit.evening.phase is :swapping(swap) {
-    <svg class="trails" viewBox="0 0 {plan.width()} {plan.height()}" aria-hidden="true">
+    <svg class="trails" viewBox="0 0 {visit.plan.width()} {visit.plan.height()}" aria-hidden="true">
       <rect x="-3000" y="-2000" width="7000" height="5000"/>
       for guest in [swap.one, swap.other] {
-        <path d={stroll_of(guest, visit.evening, plan)?.svg_path()}/>
+        <path d={stroll_of(guest, visit.evening, visit.plan)?.svg_path()}/>
       }
     </svg>
   }
-  for guest in @by_chair key guest { <GuestButton visit={visit} plan={plan} guest={guest}/> }
+  for guest in @by_chair key guest { <GuestButton visit={visit} guest={guest}/> }
 }
 
-view GuestButton(visit: visit, plan: FloorPlan, guest: Guest) {
+view GuestButton(visit: visit, guest: Guest) {
   live person = visit.people[guest]
   live chair = visit.evening.chairs[guest]
   live speech = speech_of(guest, visit.evening.phase)
@@ -35,10 +35,10 @@ view GuestButton(visit: visit, plan: FloorPlan, guest: Guest) {
   live dancing_at = if @speech is not none {
     none
   } else {
-    plan.dancing_at(visit.evening.turns, guest)
+    visit.plan.dancing_at(visit.evening.turns, guest)
   }
 
-  live walking_at = stroll_of(guest, visit.evening, plan)?.at(visit.walked)
+  live walking_at = stroll_of(guest, visit.evening, visit.plan)?.at(visit.walked)
   live pose: Pose = if @dancing_at is not none {
     :dancing
   } else if @walking_at is not none {
@@ -50,17 +50,17 @@ view GuestButton(visit: visit, plan: FloorPlan, guest: Guest) {
   live is_dancing = @pose == :dancing
 
   <Spot
-    at={@dancing_at else @walking_at else plan.chair(@chair)}
+    at={@dancing_at else @walking_at else visit.plan.chair(@chair)}
     class="attendee is-{@pose.name}"
-    style.--chair-x={plan.chair(@chair).x}
-    style.--chair-y={plan.chair(@chair).y}
+    style.--chair-x={visit.plan.chair(@chair).x}
+    style.--chair-y={visit.plan.chair(@chair).y}
     data-guest={@person.label}
   >
     <button
       class="plain pick"
       aria-label={@person.label}
       aria-description={
-        if @is_dancing { "Dancing" } else { "At table {plan.party.table_of(@chair) + 1}" }
+        if @is_dancing { "Dancing" } else { "At table {visit.plan.party.table_of(@chair) + 1}" }
       }
       aria-disabled={@is_dancing}
       tabindex={if @is_dancing { -1 } else { 0 }}

@@ -251,12 +251,8 @@ fn Evening.move_on(edit self) {
   }
 
   // With one couple left there's nothing to lose track of, so they stay where they are.
-  is_swap_due = @turns.size % @occasion.party.turns_per_swap == 0 and singles.size > 2
-  @phase = if is_swap_due and @pick_swap(singles) is some(swap) {
-    :swapping(swap)
-  } else {
-    :mingling
-  }
+  may_swap = @turns.size % @occasion.party.turns_per_swap == 0 and singles.size > 2
+  @phase = if may_swap and @pick_swap(singles) is some(swap) { :swapping(swap) } else { :mingling }
 }
 
 fn Evening.singles(self) -> List<Guest> {

@@ -2,8 +2,7 @@
 // they've seen the earlier turns and this turn's first chat, and that's all that is used here.
 import ./cards { Card }
 import ./party { Guest }
-import ./turns { Chat, Turn, is_paired }
-import ./verdict { recall }
+import ./turns { Chat, Turn, is_paired, recall }
 
 part proofs/knowable
 

@@ -3,7 +3,7 @@ import ./helpers { muddled_picks, played_out, sample_turns }
 import ./occasion { Occasion }
 import ./party { Guest, Party }
 import ./review { tally, temptations, write_notes }
-import ./verdict { recall }
+import ./turns { recall }
 
 test "par is a turn for each couple, and one for each miss that memory couldn't prevent" {
   expect par(sample_turns([(0, 1), (2, 3), (4, 5), (6, 7)])) == 4

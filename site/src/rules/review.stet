@@ -1,7 +1,7 @@
 // The aunt's review of a whole evening, made from the record of turns.
 import ./knowable { Pair, knowable_matches, lists_knowable }
-import ./turns { Player, Turn }
-import ./verdict { Verdict, is_fair, judge, recall }
+import ./turns { Player, Turn, recall }
+import ./verdict { Verdict, is_fair, judge }
 import ./party { Guest }
 
 // On one of Winnie's turns, nothing is knowable or tempting, since both are said only of you.

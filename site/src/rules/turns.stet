@@ -1,4 +1,4 @@
-// The record of what the player has been shown. It's all that the aunt gets to see.
+// The record of what the player has been shown. It's all that the aunt or Winnie gets to hear.
 import ./cards { Card }
 import ./party { Chair, Guest }
 
@@ -46,4 +46,10 @@ pub fn is_paired(turns: [Turn], guest: Guest) -> Bool {
   claim result == any turn in turns { wishes_answered(turn) == 2 and turn.involves(guest) }
 
   turns.any(turn => turn.is_match() and turn.involves(guest))
+}
+
+// Returns the latest chat that's wanted.
+pub fn recall(turns: [Turn], is_wanted: pure fn(Chat) -> Bool) -> Chat? {
+  turn = try turns.last_where(turn => is_wanted(turn.first) or is_wanted(turn.second))
+  if is_wanted(turn.second) { turn.second } else { turn.first }
 }

@@ -1,7 +1,6 @@
 // The aunt's judgment of one turn. She's given the turns so far and never the guest list, so she
 // can't know anything that the player wasn't shown.
-import ./party { Guest }
-import ./turns { Chat, Turn }
+import ./turns { Chat, Turn, recall }
 
 // A case that holds a chat holds the aunt's evidence, from an earlier turn.
 pub type Verdict =
@@ -43,12 +42,6 @@ pub fn judge(earlier: [Turn], turn: Turn) -> Verdict {
   }
 
   if second_before is some(chat) { :asked_again(chat) } else { :unlucky }
-}
-
-// Returns the latest chat that's wanted.
-pub fn recall(turns: [Turn], is_wanted: pure fn(Chat) -> Bool) -> Chat? {
-  turn = try turns.last_where(turn => is_wanted(turn.first) or is_wanted(turn.second))
-  if is_wanted(turn.second) { turn.second } else { turn.first }
 }
 
 // When each verdict is the right one. Just one case fits any turn.

@@ -1,4 +1,5 @@
 import ./helpers { sample_chat, sample_turns }
+import ./party { Guest }
 
 fn last_verdict(picks: [(Guest, Guest)]) -> Verdict {
   turns = sample_turns(picks)

@@ -1,8 +1,7 @@
 // How Cousin Winnie picks. She's given the seating and the chats that have been shown, and never
 // the guest list, so she can't peek.
 import ./party { Chair, Guest, Party }
-import ./turns { Chat, Turn, is_paired }
-import ./verdict { recall }
+import ./turns { Chat, Turn, is_paired, recall }
 
 pub table turns_remembered(party: Party) -> Size {
   :tea     => 2
