@@ -55,14 +55,10 @@ fn opinion(tally: Tally, couples: Couples, slipped: Int) -> Str {
   "Well, they all found each other in the end."
 }
 
+// Nobody is quicker than she is, for the reason that's given beside `par`.
 fn comparison(turns: Int, par: Int) -> Text {
   hers = "Meeting the guests in the same order, she'd have taken {par}"
-  if turns == par { return "You took {turns} turns. {hers} too." }
-  if turns < par {
-    return "You took {turns} turns. {hers}, so your guesses were luckier than hers."
-  }
-
-  "You took {turns} turns. {hers}."
+  "You took {turns} turns. {hers}{if turns == par { " too" } else { "" }}."
 }
 
 fn slips(slipped: Int, couples: Couples, tally: Tally) -> Text {

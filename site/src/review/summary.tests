@@ -14,9 +14,8 @@ test "her opinion falls with forgetting, and not with bad luck" (unlucky: u8) {
   expect openings(4, 0, unlucky) == usual_openings
 }
 
-test "she owns up when the player was as quick, or quicker" {
+test "she owns up when the player was as quick" {
   expect comparison(6, 6).ends_with("she'd have taken 6 too.")
-  expect comparison(5, 6).ends_with("taken 6, so your guesses were luckier than hers.")
 }
 
 test "nor does it fall with the couples that Winnie took" {

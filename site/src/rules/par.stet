@@ -3,6 +3,9 @@
 import ./cards { Card }
 import ./turns { Turn }
 
+// No finished evening takes fewer. She misses only with a stranger whose partner is neither known
+// nor the next to be met, so the player's first turn with that stranger was a miss too. Such
+// strangers are at least two apart in the order, so no two of them share that turn.
 pub fn par(turns: [Turn]) -> Int {
   cards = cards_in_order_met(turns)
   var misses = 0, next = 0

@@ -76,5 +76,31 @@ test "however the player muddles, par is what perfect memory takes in their orde
     }
   }
 
-  expect par(turns) == turns_with_perfect_memory(order)
+  expect par(turns) == turns_with_perfect_memory(order) and par(turns) <= turns.size
+}
+
+// Three guesses are enough for the most misses that she can have among eight guests.
+test "no luck beats par, even if a few guesses are followed by nothing but matches" {
+  pairs = List<(Guest, Guest)>.filled_by(64, at => (at / 8, at % 8)).filter(it => it.0 != it.1)
+  for second in pairs {
+    for third in pairs {
+      for first in [(0, 1), (0, 2)] {
+        turns = sample_turns(allowed([first, second, third, (0, 1), (2, 3), (4, 5), (6, 7)]))
+        expect par(turns) <= turns.size
+      }
+    }
+  }
+}
+
+// Leaves out each turn with a guest who would be dancing by then. Half a sample guest's number is
+// their couple's.
+fn allowed(picks: [(Guest, Guest)]) -> List<(Guest, Guest)> {
+  var kept = List<(Guest, Guest)>(), couples = Set<Guest>()
+  for (first, second) in picks {
+    if couples.has(first / 2) or couples.has(second / 2) { continue }
+    kept.push((first, second))
+    if first / 2 == second / 2 { couples.add(first / 2) }
+  }
+
+  kept
 }
