@@ -3,6 +3,20 @@ import ../helpers { muddled_tea, open_muted, open_review, perfect_tea, play, stu
 
 with test_tabs
 
+test "the evening in README.md goes as it says" {
+  tab = open_review([
+    ("Elsa", "Ada"), ("Otto", "Quinn"), ("Elsa", "Quinn"), ("Otto", "Ada"), ("Lola", "Hugo"),
+    ("Parisa", "Femi"),
+  ])
+
+  expect tab.texts(css("dd")) == ["4", "1", "1"]
+  expect tab.texts(css(".opinion, .comparison, .remark")) == [
+    "“Very nearly perfect, dear. I did say nearly.”",
+    "You took 6 turns. Meeting the guests in the same order, she'd have taken 5.",
+    "Otto needed Ada, who offered tea and hoped for stars on turn 1.",
+  ]
+}
+
 test "the review counts matches, bad luck and forgetting apart" {
   tab = open_review(muddled_tea)
   expect tab.is_focused(css("h1")) and tab.is_visible("Aunt Tilly puts down her knitting")
